@@ -1,0 +1,42 @@
+// Wall-clock time, to the minute.
+import time
+
+pub const minutes_per_day = 1440
+
+// A length of time within a day.
+pub type Minutes = Int where 0 <= it <= minutes_per_day
+
+// A time of day, written as 07:30.
+pub data ClockTime { since_midnight: Int } where 0 <= since_midnight < minutes_per_day
+
+pub ClockTime is Shown {
+  fn text(self) -> Text {
+    "{(@since_midnight / 60).zero_pad(2)}:{(@since_midnight % 60).zero_pad(2)}"
+  }
+}
+
+pub ClockTime is FromText {
+  misfit = "must be a time from 00:00 to 23:59"
+
+  fn read(text: Str) -> ClockTime? {
+    (hour_digits, some(minute_digits)) = text.cut(':') else return none
+    if not (1 <= hour_digits.size <= 2 and minute_digits.size == 2) { return none }
+    hour = try hour_digits.parse_digits(10)
+    minute = try minute_digits.parse_digits(10)
+    if hour > 23 or minute > 59 { return none }
+    ClockTime { since_midnight: Int(hour) * 60 + Int(minute) }
+  }
+}
+
+// A point in time, counted in minutes since 1970. Pay is worked out on this one line, and not day
+// by day, so that midnight can't hide a short gap or get a minute paid twice.
+pub type Instant = Int
+
+pub fn instant(date: time.Date, at: ClockTime) -> Instant {
+  date.day_number() * minutes_per_day + at.since_midnight
+}
+
+// Returns what the clock shows at an instant.
+pub fn time_at(at: Instant) -> ClockTime {
+  ClockTime { since_midnight: at.floor_mod(minutes_per_day) }
+}
