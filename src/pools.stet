@@ -1,0 +1,67 @@
+// The pools, and the travel times between them.
+import json { Json }
+import ./clock { Minutes }
+import ./lessons { Name }
+
+// A trip takes as long on the way back, unless the way back is listed too.
+pub data Trip { from: Name, to: Name, minutes: Minutes }
+
+pub Trip is Json
+
+// Has a travel time from every pool to every other, so that pay never rests on a guess.
+pub type Pools { minutes_from: Map<Text, Map<Text, Minutes>> }
+
+pub type Problem =
+  | unknown_pool(Text)
+  | repeated_pool(Text)
+  | trip_to_itself(Text)
+  | repeated_trip(from: Text, to: Text)
+  | missing_trip(from: Text, to: Text)
+
+pub Problem is Shown {
+  fn text(self) -> Text {
+    match self {
+      :unknown_pool(name) => "\"{name}\" isn't one of the pools"
+      :repeated_pool(name) => "the pool \"{name}\" is listed twice"
+      :trip_to_itself(name) => "there's a travel time from \"{name}\" to itself"
+      :repeated_trip(from, to) => "there are two travel times from \"{from}\" to \"{to}\""
+      :missing_trip(from, to) => "there's no travel time between \"{from}\" and \"{to}\""
+    }
+  }
+}
+
+pub fn Pools.new(names: [Name], trips: [Trip]) -> Pools {
+  var minutes_from = Map<Text, Map<Text, Minutes>>()
+  for name in names {
+    if minutes_from.has(name) { fail Problem.repeated_pool(name) }
+    minutes_from[name] = Map()
+  }
+
+  for Trip { from, to, minutes } in trips {
+    if not minutes_from.has(to) { fail Problem.unknown_pool(to) }
+    edit minutes_to = minutes_from.get(from) else fail Problem.unknown_pool(from)
+    if from == to { fail Problem.trip_to_itself(from) }
+    if minutes_to.has(to) { fail Problem.repeated_trip(from, to) }
+    minutes_to[to] = minutes
+  }
+
+  pools = Pools { minutes_from }
+  for index, from in names {
+    for to in names[index + 1..] {
+      if pools.find(from, to) is none { fail Problem.missing_trip(from, to) }
+    }
+  }
+
+  pools
+}
+
+pub fn Pools.has(self, name: Str) -> Bool { @minutes_from.has(name) }
+
+// Both pools have to be among these.
+pub fn Pools.travel_minutes(self, from: Str, to: Str) -> Minutes {
+  if from == to { 0 } else { @find(from, to) else panic("a lesson is at an unknown pool") }
+}
+
+fn Pools.find(self, from: Str, to: Str) -> Minutes? { @listed(from, to) else @listed(to, from) }
+
+fn Pools.listed(self, from: Str, to: Str) -> Minutes? { (try @minutes_from.get(from)).get(to) }
