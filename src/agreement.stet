@@ -4,7 +4,8 @@ import ./clock { Minutes }
 
 pub data Agreement {
   changing: Changing,
-  paid_gap_minutes: Minutes,  // A gap of this length or less is paid.
+  paid_gap_minutes: Minutes,      // A gap of this length or less is paid.
+  minimum_call_minutes: Minutes,  // A shorter block is topped up to this.
 }
 
 pub Agreement is Json

@@ -8,6 +8,10 @@ fn work_times(blocks: [Block]) -> List<Text> {
   blocks.map(block => "{clock.time_at(block.start)}-{clock.time_at(block.work_end)}")
 }
 
+fn paid_times(blocks: [Block]) -> List<Text> {
+  blocks.map(block => "{clock.time_at(block.start)}-{clock.time_at(block.paid_end)}")
+}
+
 expect blocks_of([]).is_empty()
 
 test "a gap of the agreed length is paid, and one a minute longer isn't" {
@@ -42,4 +46,28 @@ test "lessons that overlap are paid once, and travel is from the one that ends l
 test "a short gap across midnight is paid, with the day before" {
   [block] = blocks_of([lesson("23:20"), lesson("00:10", day: 12)]) else panic("not one block")
   expect block.date == samples.date(11) and block.work_end == at("00:40", day: 12)
+}
+
+test "only a block below the minimum is topped up" {
+  blocks = blocks_of([lesson("07:00", 119), lesson("12:00", 120), lesson("16:00", 121)])
+  expect paid_times(blocks) == ["07:00-09:00", "12:00-14:00", "16:00-18:01"]
+  expect blocks.map(block => block.minutes.top_up) == [1, 0, 0]
+}
+
+test "a top-up stops where the next block starts, which has its own minimum" {
+  blocks = blocks_of([lesson("07:00"), lesson("08:30")])
+  expect paid_times(blocks) == ["07:00-08:30", "08:30-10:30"]
+  expect blocks.map(block => block.minutes.top_up) == [60, 90]
+}
+
+test "a top-up stops at the next day's first block too" {
+  blocks = blocks_of([lesson("23:00"), lesson("00:30", day: 12)])
+  expect paid_times(blocks) == ["23:00-00:30", "00:30-02:30"]
+}
+
+test "a short gap after a top-up is paid" {
+  blocks = blocks_of([lesson("07:00"), lesson("09:30")])
+  expect paid_times(blocks) == ["07:00-09:30", "09:30-11:30"]
+  expect blocks[0].minutes == Tally { lessons: 30, gaps: 30, top_up: 90 }
+  expect paid_times(blocks_of([lesson("07:00"), lesson("09:31")])) == ["07:00-09:00", "09:31-11:31"]
 }

@@ -19,6 +19,7 @@ pub fn terms(changing: Int = 0) -> Agreement {
   Agreement {
     changing: Changing { before_minutes: changing, after_minutes: changing },
     paid_gap_minutes: 30,
+    minimum_call_minutes: 120,
   }
 }
 
@@ -34,5 +35,35 @@ pub fn town() -> Pools {
     ],
   ) catch _ {
     panic("every trip is listed")
+  }
+}
+
+// Generated lessons fall on a coarse grid on two dates, so that ties and exact limits are common.
+// A nudge of a minute lands on either side of a limit.
+pub type Tens = Int where 0 <= it <= 14
+pub type Nudge = Int where 0 <= it <= 1
+pub type Hour = Int where 0 <= it <= 23
+
+pub table Place | pool: Str {
+  lido          | "Lido"
+  annex         | "Annex"
+  school        | "School"
+}
+
+pub data Draft {
+  is_next_day: Bool,
+  hour: Hour,
+  offset: Tens,
+  length: Tens,
+  nudge: Nudge,
+  place: Place,
+}
+
+pub fn Draft.lesson(self) -> Lesson {
+  Lesson {
+    date: date(if @is_next_day { 12 } else { 11 }),
+    start: ClockTime { since_midnight: (@hour * 60 + @offset * 10 + @nudge) % 1440 },
+    minutes: max(@length * 10, 1),
+    pool: @place.pool,
   }
 }
