@@ -1,17 +1,31 @@
-// The terms that the supervisor supplies. None has a default, so none can be forgotten.
+// The terms that the supervisor supplies. A term that's left out is an error, and not a zero.
 import json { Json }
 import ./clock { Minutes }
+
+pub type Money = Decimal(2)
+
+// An hourly rate or a premium. The limit keeps the totals from overflowing.
+pub type Price = Money where 0 <= it <= 10_000_000
+
+pub type Count = Int where it >= 0
 
 pub data Agreement {
   changing: Changing,
   paid_gap_minutes: Minutes,      // A gap of this length or less is paid.
   minimum_call_minutes: Minutes,  // A shorter block is topped up to this.
+  split_day: SplitDay,
 }
 
 pub Agreement is Json
 
 // The paid time for changing on each side of a lesson.
 pub data Changing { before_minutes: Minutes, after_minutes: Minutes }
+
+pub data SplitDay {
+  break_over_minutes: Minutes,  // A longer unpaid break earns the premium.
+  premium: Price,
+  max_per_day: Count?,  // Without this, every long break earns one.
+}
 
 pub fn Changing.total(self) -> Int { @before_minutes + @after_minutes }
 

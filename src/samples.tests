@@ -1,6 +1,6 @@
 // Short ways for tests to write their values.
 import time
-import ./agreement { Agreement, Changing }
+import ./agreement { Agreement, Changing, SplitDay }
 import ./clock { ClockTime, Instant }
 import ./lessons { Lesson }
 import ./pools { Pools, Trip }
@@ -20,6 +20,7 @@ pub fn terms(changing: Int = 0) -> Agreement {
     changing: Changing { before_minutes: changing, after_minutes: changing },
     paid_gap_minutes: 30,
     minimum_call_minutes: 120,
+    split_day: SplitDay { break_over_minutes: 180, premium: 12.50, max_per_day: none },
   }
 }
 

@@ -1,0 +1,58 @@
+// Turns one instructor's blocks into each day's pay.
+import time
+import ./agreement { Agreement, Money, Price, SplitDay }
+import ./blocks { Block, paid_blocks }
+import ./lessons { Lesson }
+import ./pools { Pools }
+
+pub data Day {
+  date: time.Date,
+  blocks: List<Block>,
+  paid_minutes: Int,
+  wages: Money,
+  premium_count: Int,
+  premiums: Money,
+}
+
+pub fn Day.total(self) -> Money { @wages + @premiums }
+
+// Returns the days on which a block starts, in order. Every lesson has to be at one of the pools.
+pub fn paid_days(
+  lessons: [Lesson],
+  hourly_rate: Price,
+  agreement: Agreement,
+  pools: Pools,
+) -> List<Day> {
+  blocks = paid_blocks(lessons, agreement, pools)
+  blocks.chunks_by(block => block.date).map(day => price_day(day, hourly_rate, agreement.split_day))
+}
+
+fn price_day(blocks: [Block], hourly_rate: Price, split_day: SplitDay) -> Day {
+  require not blocks.is_empty()
+
+  paid_minutes = blocks.sum(block => block.paid_end - block.start)
+  premium_count = count_premiums(blocks, split_day)
+  Day {
+    date: blocks[0].date,
+    blocks,
+    paid_minutes,
+    wages: wages_for(paid_minutes, hourly_rate),
+    premium_count,
+    premiums: split_day.premium * premium_count,
+  }
+}
+
+// Rounds to the nearest cent, and half a cent goes to the instructor.
+fn wages_for(minutes: Int, hourly_rate: Price) -> Money {
+  Money.units((hourly_rate.units * minutes + 30) / 60)
+}
+
+fn count_premiums(blocks: [Block], split_day: SplitDay) -> Int {
+  var long_breaks = 0
+  for index in 1..blocks.size {
+    unpaid = blocks[index].start - blocks[index - 1].paid_end
+    if unpaid > split_day.break_over_minutes { long_breaks += 1 }
+  }
+
+  if split_day.max_per_day is some(most) { min(long_breaks, most) } else { long_breaks }
+}

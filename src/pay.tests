@@ -1,0 +1,45 @@
+import ./samples { date, lesson, terms, town }
+
+fn days_of(lessons: [Lesson], agreement: Agreement = terms()) -> List<Day> {
+  paid_days(lessons, 24, agreement, town())
+}
+
+expect days_of([]).is_empty()
+
+test "three lessons at breakfast and two after school" {
+  morning = [lesson("07:00"), lesson("07:30"), lesson("08:00")]
+  afternoon = [lesson("16:00", pool: "School"), lesson("17:15", 45, "School")]
+  [day] = days_of(morning[..] + afternoon, terms(changing: 10)) else panic("not one day")
+
+  // That's 06:50 to 08:50, and 15:30 to 18:10.
+  expect day is Day { paid_minutes: 280, premium_count: 1, .. }
+  expect day.wages == 112 and day.premiums == 12.50 and day.total() == 124.50
+}
+
+test "only the unpaid part of a break counts toward the premium" {
+  expect days_of([lesson("07:00"), lesson("12:00")])[0].premiums == 0
+  expect days_of([lesson("07:00"), lesson("12:01")])[0].premiums == 12.50
+}
+
+test "each long break earns a premium, up to the agreement's limit" {
+  lessons = [lesson("06:00"), lesson("12:00"), lesson("18:00")]
+  expect days_of(lessons)[0].premiums == 25
+
+  var once_a_day = terms()
+  once_a_day.split_day.max_per_day = 1
+  expect days_of(lessons, once_a_day)[0].premiums == 12.50
+}
+
+test "the night between two days earns no premium" {
+  days = days_of([lesson("07:00", day: 12), lesson("16:00")])
+  expect days.map(day => day.date) == [date(11), date(12)]
+  expect days.all(day => day.total() == 48)
+}
+
+test "wages are rounded once a day, to the nearest cent" {
+  expect wages_for(1, 0.29) == 0 and wages_for(1, 0.30) == 0.01
+
+  // Each of these blocks alone comes to 20.1868, which would round up twice to 40.38.
+  lessons = [lesson("07:00", 121), lesson("10:00", 121)]
+  expect paid_days(lessons, 10.01, terms(), town())[0].wages == 40.37
+}
