@@ -11,8 +11,9 @@ pub type Count = Int where it >= 0
 
 pub data Agreement {
   changing: Changing,
-  paid_gap_minutes: Minutes,      // A gap of this length or less is paid.
-  minimum_call_minutes: Minutes,  // A shorter block is topped up to this.
+  paid_gap_minutes: Minutes,       // A gap of this length or less is paid.
+  minimum_call_minutes: Minutes,   // A shorter block is topped up to this.
+  required_notice_minutes: Count,  // A lesson that's canceled with less notice is paid.
   split_day: SplitDay,
 }
 

@@ -1,8 +1,8 @@
-// Turns one instructor's blocks into each day's pay.
+// Turns one instructor's bookings into each day's pay.
 import time
 import ./agreement { Agreement, Money, Price, SplitDay }
 import ./blocks { Block, paid_blocks }
-import ./lessons { Lesson }
+import ./bookings { Booking, paid_lessons }
 import ./pools { Pools }
 
 pub data Day {
@@ -18,12 +18,12 @@ pub fn Day.total(self) -> Money { @wages + @premiums }
 
 // Returns the days on which a block starts, in order. Every lesson has to be at one of the pools.
 pub fn paid_days(
-  lessons: [Lesson],
+  bookings: [Booking],
   hourly_rate: Price,
   agreement: Agreement,
   pools: Pools,
 ) -> List<Day> {
-  blocks = paid_blocks(lessons, agreement, pools)
+  blocks = paid_blocks(paid_lessons(bookings, agreement), agreement, pools)
   blocks.chunks_by(block => block.date).map(day => price_day(day, hourly_rate, agreement.split_day))
 }
 

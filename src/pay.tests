@@ -1,7 +1,8 @@
-import ./samples { date, lesson, terms, town }
+import ./lessons { Lesson }
+import ./samples { canceled, date, lesson, taught, terms, town }
 
 fn days_of(lessons: [Lesson], agreement: Agreement = terms()) -> List<Day> {
-  paid_days(lessons, 24, agreement, town())
+  paid_days(taught(lessons), 24, agreement, town())
 }
 
 expect days_of([]).is_empty()
@@ -41,5 +42,28 @@ test "wages are rounded once a day, to the nearest cent" {
 
   // Each of these blocks alone comes to 20.1868, which would round up twice to 40.38.
   lessons = [lesson("07:00", 121), lesson("10:00", 121)]
-  expect paid_days(lessons, 10.01, terms(), town())[0].wages == 40.37
+  expect paid_days(taught(lessons), 10.01, terms(), town())[0].wages == 40.37
+}
+
+// The middle lesson joins the other two, and brings travel there and back.
+const three_lessons = [lesson("07:00"), lesson("08:15", pool: "School"), lesson("09:30")]
+
+fn days_with_middle_canceled(notice_minutes: Int) -> List<Day> {
+  var bookings = taught(three_lessons)
+  bookings[1] = canceled(three_lessons[1], notice_minutes)
+  paid_days(bookings, 24, terms(), town())
+}
+
+test "a lesson canceled without enough notice pays as though it had been taught" {
+  expect days_with_middle_canceled(each(0, 1439)) == days_of(three_lessons)
+}
+
+test "a lesson canceled with enough notice pays as though it had never been booked" {
+  others = [three_lessons[0], three_lessons[2]]
+  expect days_with_middle_canceled(each(1440, 100_000)) == days_of(others)
+}
+
+test "a replacement in a canceled lesson's time isn't paid on top of it" {
+  bookings = [canceled(lesson("07:00", 150), 60), Booking { lesson: lesson("07:00", 150) }]
+  expect paid_days(bookings, 24, terms(), town())[0].paid_minutes == 150
 }

@@ -1,6 +1,7 @@
 // Short ways for tests to write their values.
 import time
 import ./agreement { Agreement, Changing, SplitDay }
+import ./bookings { Booking }
 import ./clock { ClockTime, Instant }
 import ./lessons { Lesson }
 import ./pools { Pools, Trip }
@@ -15,11 +16,18 @@ pub fn lesson(start: Str, minutes: Int = 30, pool: Str = "Lido", day: Int = 11) 
   Lesson { date: date(day), start: clock_time(start), minutes, pool }
 }
 
+pub fn taught(lessons: [Lesson]) -> List<Booking> { lessons.map(lesson => Booking { lesson }) }
+
+pub fn canceled(lesson: Lesson, notice_minutes: Int) -> Booking {
+  Booking { lesson, status: :canceled(notice_minutes) }
+}
+
 pub fn terms(changing: Int = 0) -> Agreement {
   Agreement {
     changing: Changing { before_minutes: changing, after_minutes: changing },
     paid_gap_minutes: 30,
     minimum_call_minutes: 120,
+    required_notice_minutes: 1440,
     split_day: SplitDay { break_over_minutes: 180, premium: 12.50, max_per_day: none },
   }
 }
