@@ -1,6 +1,7 @@
 // The terms that the supervisor supplies. A term that's left out is an error, and not a zero.
 import json { Json }
 import ./clock { Minutes }
+import ./lessons { Length }
 
 pub type Money = Decimal(2)
 
@@ -15,6 +16,7 @@ pub data Agreement {
   minimum_call_minutes: Minutes,   // A shorter block is topped up to this.
   required_notice_minutes: Count,  // A lesson that's canceled with less notice is paid.
   split_day: SplitDay,
+  water: WaterLimits,
 }
 
 pub Agreement is Json
@@ -26,6 +28,12 @@ pub data SplitDay {
   break_over_minutes: Minutes,  // A longer unpaid break earns the premium.
   premium: Price,
   max_per_day: Count?,  // Without this, every long break earns one.
+}
+
+pub data WaterLimits {
+  max_stretch_minutes: Minutes,
+  rest_minutes: Length,  // It takes this long between lessons to end a stretch.
+  max_daily_minutes: Minutes,
 }
 
 pub fn Changing.total(self) -> Int { @before_minutes + @after_minutes }

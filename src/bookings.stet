@@ -17,3 +17,7 @@ pub fn Booking.is_paid(self, agreement: Agreement) -> Bool {
 pub fn paid_lessons(bookings: [Booking], agreement: Agreement) -> List<Lesson> {
   bookings.filter(booking => booking.is_paid(agreement)).map(booking => booking.lesson)
 }
+
+pub fn taught_lessons(bookings: [Booking]) -> List<Lesson> {
+  bookings.filter(booking => booking.status is :taught).map(booking => booking.lesson)
+}

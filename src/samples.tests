@@ -1,6 +1,6 @@
 // Short ways for tests to write their values.
 import time
-import ./agreement { Agreement, Changing, SplitDay }
+import ./agreement { Agreement, Changing, SplitDay, WaterLimits }
 import ./bookings { Booking }
 import ./clock { ClockTime, Instant }
 import ./lessons { Lesson }
@@ -29,6 +29,7 @@ pub fn terms(changing: Int = 0) -> Agreement {
     minimum_call_minutes: 120,
     required_notice_minutes: 1440,
     split_day: SplitDay { break_over_minutes: 180, premium: 12.50, max_per_day: none },
+    water: WaterLimits { max_stretch_minutes: 120, rest_minutes: 15, max_daily_minutes: 240 },
   }
 }
 

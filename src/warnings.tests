@@ -1,0 +1,82 @@
+import ./samples { Draft, Tens, at, canceled, date, lesson, taught, terms }
+
+fn warnings_of(lessons: [Lesson]) -> List<Warning> { find_warnings(taught(lessons), terms()) }
+
+test "a stretch may reach the limit, but not pass it" {
+  expect warnings_of([lesson("07:00", 60), lesson("08:00", 60)]).is_empty()
+  expect warnings_of([lesson("07:00", 60), lesson("08:00", 61)]) == [
+    :long_stretch(Stretch { date: date(11), start: at("07:00"), end: at("09:01"), minutes: 121 }),
+  ]
+}
+
+test "only a full rest ends a stretch" {
+  expect warnings_of([lesson("07:00", 90), lesson("08:45", 90)]).is_empty()
+  expect warnings_of([lesson("07:00", 90), lesson("08:44", 90)])
+    is [:long_stretch(Stretch { minutes: 180, .. })]
+}
+
+test "midnight doesn't end a stretch" {
+  expect warnings_of([lesson("22:30", 90), lesson("00:00", 90, day: 12)]) is [:long_stretch(_)]
+}
+
+test "a day may reach the limit, but not pass it" {
+  full_day: List<Lesson> = [lesson("07:00", 120), lesson("16:00", 120)]
+  expect warnings_of(full_day + [lesson("07:00", day: 12)]).is_empty()
+  expect warnings_of(full_day + [lesson("12:00", 1)]) == [:long_day(date(11), 241)]
+}
+
+test "a canceled lesson is paid time, but not time in the water" {
+  expect find_warnings([canceled(lesson("07:00", 300), 0)], terms()).is_empty()
+}
+
+fn minutes_in_water(lessons: [Lesson]) -> Set<Int> {
+  var minutes = Set<Int>()
+  for each_lesson in lessons {
+    start = (each_lesson.date.day - 11) * 1440 + each_lesson.start.since_midnight
+    for minute in start..start + each_lesson.minutes { minutes.add(minute) }
+  }
+
+  minutes
+}
+
+test "the water warnings match a count made minute by minute" (
+  drafts: List<Draft>,
+  stretch_limit: Tens,
+  rest: Tens,
+  daily_limit: Tens,
+) {
+  lessons = drafts.map(draft => draft.lesson())
+  limits = WaterLimits {
+    max_stretch_minutes: stretch_limit * 10,
+    rest_minutes: max(rest * 10, 1),
+    max_daily_minutes: daily_limit * 30,
+  }
+
+  wet = minutes_in_water(lessons)
+  var long_stretches = List<Int>(), since_rest = 0, dry_for = 0
+  for minute in 0..3 * 1440 {
+    if wet.has(minute) {
+      since_rest += 1
+      dry_for = 0
+    } else {
+      dry_for += 1
+    }
+
+    if dry_for == limits.rest_minutes {
+      if since_rest > limits.max_stretch_minutes { long_stretches.push(since_rest) }
+      since_rest = 0
+    }
+  }
+
+  var long_days = List<Warning>()
+  for day in [date(11), date(12)] {
+    minutes = minutes_in_water(lessons.filter(each_lesson => each_lesson.date == day)).size
+    if minutes > limits.max_daily_minutes { long_days.push(:long_day(day, minutes)) }
+  }
+
+  warnings = find_warnings(taught(lessons), Agreement { ..terms(), water: limits })
+  expect warnings.filter(warning => warning is :long_day(_, _)) == long_days
+  expect long_stretches == warnings.filter_map(warning => {
+    if warning is :long_stretch(stretch) { some(stretch.minutes) } else { none }
+  })
+}
