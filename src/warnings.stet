@@ -1,26 +1,55 @@
 // Finds what the supervisor should look at in one instructor's lessons. No warning affects pay.
 import time
-import ./agreement { Agreement, WaterLimits }
+import ./agreement { Agreement, Changing, WaterLimits }
 import ./bookings { Booking, taught_lessons }
 import ./clock { Instant }
 import ./lessons { Lesson, in_order }
+import ./pools { Pools }
 
 // Lessons with no proper rest between them. `minutes` counts only the time in lessons.
 pub data Stretch { date: time.Date, start: Instant, end: Instant, minutes: Int }
 
-pub type Warning = long_stretch(Stretch) | long_day(date: time.Date, minutes: Int)
+pub type Warning =
+  | long_stretch(Stretch)
+  | long_day(date: time.Date, minutes: Int)
+  | overlap(first: Lesson, second: Lesson)
+  | rushed_trip(first: Lesson, second: Lesson, minutes_short: Int)
 
 pub fn Warning.date(self) -> time.Date {
   match self {
     :long_stretch(stretch) => stretch.date
     :long_day(date, _) => date
+    :overlap(_, second) | :rushed_trip(_, second, _) => second.date
   }
 }
 
 // Returns the warnings by date. A canceled lesson causes none, even if it's paid.
-pub fn find_warnings(bookings: [Booking], agreement: Agreement) -> List<Warning> {
+pub fn find_warnings(bookings: [Booking], agreement: Agreement, pools: Pools) -> List<Warning> {
   sorted = in_order(taught_lessons(bookings))
-  water_warnings(sorted, agreement.water).sorted_by(warning => warning.date())
+  warnings = clashes(sorted, agreement.changing, pools) + water_warnings(sorted, agreement.water)
+  warnings.sorted_by(warning => warning.date())
+}
+
+// Compares each lesson with the one that ends last among those before it.
+fn clashes(sorted: [Lesson], changing: Changing, pools: Pools) -> List<Warning> {
+  var latest = sorted.first() else return []
+  var warnings = List<Warning>()
+  for lesson in sorted[1..] {
+    if clash(latest, lesson, changing, pools) is some(warning) { warnings.push(warning) }
+    if lesson.ends_at() >= latest.ends_at() { latest = lesson }
+  }
+
+  warnings
+}
+
+fn clash(first: Lesson, second: Lesson, changing: Changing, pools: Pools) -> Warning? {
+  between = second.starts_at() - first.ends_at()
+  if between < 0 { return :overlap(first, second) }
+
+  // With nowhere to travel, there's no need to change.
+  travel = pools.travel_minutes(first.pool, second.pool)
+  needed = if travel == 0 { 0 } else { changing.total() + travel }
+  if between < needed { :rushed_trip(first, second, needed - between) } else { none }
 }
 
 fn water_warnings(sorted: [Lesson], limits: WaterLimits) -> List<Warning> {

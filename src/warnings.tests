@@ -1,6 +1,8 @@
-import ./samples { Draft, Tens, at, canceled, date, lesson, taught, terms }
+import ./samples { Draft, Tens, at, canceled, date, lesson, taught, terms, town }
 
-fn warnings_of(lessons: [Lesson]) -> List<Warning> { find_warnings(taught(lessons), terms()) }
+fn warnings_of(lessons: [Lesson]) -> List<Warning> {
+  find_warnings(taught(lessons), terms(changing: 10), town())
+}
 
 test "a stretch may reach the limit, but not pass it" {
   expect warnings_of([lesson("07:00", 60), lesson("08:00", 60)]).is_empty()
@@ -26,7 +28,29 @@ test "a day may reach the limit, but not pass it" {
 }
 
 test "a canceled lesson is paid time, but not time in the water" {
-  expect find_warnings([canceled(lesson("07:00", 300), 0)], terms()).is_empty()
+  expect find_warnings([canceled(lesson("07:00", 300), 0)], terms(), town()).is_empty()
+}
+
+test "each lesson that overlaps an earlier one is reported" {
+  long = lesson("07:00", 120)
+  expect warnings_of([lesson("08:30"), long, lesson("07:30")])
+    == [:overlap(long, lesson("07:30")), :overlap(long, lesson("08:30"))]
+}
+
+test "a trip needs time to change, travel and change again" {
+  first = lesson("07:00")
+  second = lesson("08:09", pool: "School")
+  expect warnings_of([first, second]) == [:rushed_trip(first, second, 1)]
+  expect warnings_of([first, lesson("08:10", pool: "School")]).is_empty()
+}
+
+test "lessons on one site can be back to back" {
+  expect warnings_of([lesson("07:00"), lesson("07:30", pool: each("Lido", "Annex"))]).is_empty()
+}
+
+test "a canceled lesson clashes with nothing" {
+  bookings = [canceled(lesson("07:00"), 0), Booking { lesson: lesson("07:00", pool: "School") }]
+  expect find_warnings(bookings, terms(), town()).is_empty()
 }
 
 fn minutes_in_water(lessons: [Lesson]) -> Set<Int> {
@@ -74,7 +98,7 @@ test "the water warnings match a count made minute by minute" (
     if minutes > limits.max_daily_minutes { long_days.push(:long_day(day, minutes)) }
   }
 
-  warnings = find_warnings(taught(lessons), Agreement { ..terms(), water: limits })
+  warnings = find_warnings(taught(lessons), Agreement { ..terms(), water: limits }, town())
   expect warnings.filter(warning => warning is :long_day(_, _)) == long_days
   expect long_stretches == warnings.filter_map(warning => {
     if warning is :long_stretch(stretch) { some(stretch.minutes) } else { none }
