@@ -77,3 +77,7 @@ pub fn Draft.lesson(self) -> Lesson {
     pool: @place.pool,
   }
 }
+
+const example_bytes: [u8] = embed "../examples/roster.json"
+
+pub fn example_json() -> Text { example_bytes.utf8() else panic("the example is text") }

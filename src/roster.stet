@@ -1,0 +1,113 @@
+// The library's front door: a checked roster, and a pay statement for each of its instructors.
+import json { Json }
+import time
+import ./agreement { Agreement, Count, Money, Price }
+import ./bookings { Booking }
+import ./clock { ClockTime }
+import ./lessons { Length, Lesson, Name }
+import ./pay { Day, paid_days }
+import ./pools { Pools, Trip }
+import ./warnings { Warning, find_warnings }
+
+// What the supervisor supplies.
+pub data Input {
+  agreement: Agreement,
+  pools: List<Name>,
+  travel: List<Trip> = [],
+  instructors: List<Instructor>,
+  lessons: List<Entry>,
+}
+
+pub Input is Json
+
+pub data Instructor { name: Name, hourly_rate: Price }
+
+pub data Entry {
+  instructor: Name,
+  date: time.Date,
+  start: ClockTime,
+  minutes: Length,
+  pool: Name,
+  canceled: Cancellation?,
+}
+
+pub data Cancellation { notice_minutes: Count }
+
+// Lessons are numbered from 1, in the order given.
+pub type Problem =
+  | repeated_instructor(Text)
+  | unknown_instructor(lesson: Int, name: Text)
+  | unknown_pool(lesson: Int, name: Text)
+
+pub Problem is Shown {
+  fn text(self) -> Text {
+    match self {
+      :repeated_instructor(name) => "the instructor \"{name}\" is listed twice"
+      :unknown_instructor(lesson, name) =>
+        "lesson {lesson}: \"{name}\" isn't one of the instructors"
+      :unknown_pool(lesson, name) => "lesson {lesson}: \"{name}\" isn't one of the pools"
+    }
+  }
+}
+
+// Every lesson in a Roster is at one of its pools.
+pub type Roster {
+  pub readonly agreement: Agreement,
+  pub readonly pools: Pools,
+  pub readonly schedules: List<Schedule>,
+}
+
+pub data Schedule { instructor: Instructor, bookings: List<Booking> }
+
+pub data Statement {
+  instructor: Instructor,
+  days: List<Day>,
+  cancellations: List<Booking>,
+  warnings: List<Warning>,
+}
+
+pub fn Statement.total(self) -> Money { @days.sum(day => day.total()) }
+
+// An unknown field is refused, since a misspelled "canceled" would otherwise be paid as taught.
+pub fn Roster.from_json(source: [u8]) -> Roster { Roster(json.decode_strict<Input>(source)) }
+
+pub fn Roster.new(input: Input) -> Roster {
+  pools = Pools(input.pools, input.travel)
+  var schedules = Map<Text, Schedule>()
+  for instructor in input.instructors {
+    if schedules.has(instructor.name) { fail Problem.repeated_instructor(instructor.name) }
+    schedules[instructor.name] = Schedule { instructor, bookings: [] }
+  }
+
+  for index, entry in input.lessons {
+    edit schedule = schedules.get(entry.instructor)
+      else fail Problem.unknown_instructor(index + 1, entry.instructor)
+    if not pools.has(entry.pool) { fail Problem.unknown_pool(index + 1, entry.pool) }
+    schedule.bookings.push(entry.booking())
+  }
+
+  Roster { agreement: input.agreement, pools, schedules: schedules.values() }
+}
+
+fn Entry.booking(self) -> Booking {
+  Booking {
+    lesson: Lesson { date: @date, start: @start, minutes: @minutes, pool: @pool },
+    status: if @canceled is some(canceled) { :canceled(canceled.notice_minutes) } else { :taught },
+  }
+}
+
+// Returns one statement for each instructor, in the order that they were listed.
+pub fn Roster.statements(self) -> List<Statement> {
+  @schedules.map(schedule => schedule.statement(@agreement, @pools))
+}
+
+pub fn Schedule.statement(self, agreement: Agreement, pools: Pools) -> Statement {
+  Statement {
+    instructor: @instructor,
+    days: paid_days(@bookings, @instructor.hourly_rate, agreement, pools),
+    cancellations: @bookings
+      .filter(booking => booking.status is :canceled(_))
+      .sorted_by(booking => booking.lesson.starts_at()),
+    warnings: find_warnings(@bookings, agreement, pools),
+  }
+}
