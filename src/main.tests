@@ -1,0 +1,59 @@
+// These tests run the real main on a simulated machine.
+import server/scenarios { CommandResult, run_command }
+import ./samples { example_json }
+
+fn with_tool(scene: fn()) {
+  scenarios.run(main, autostart: false, files: [("roster.json", example_json())], scene)
+}
+
+fn refusal(exit_code: u8, message: Str) -> CommandResult {
+  CommandResult { exit_code, stderr: "swimpay: {message}\n" }
+}
+
+const example_pay = """
+  Ana, at 24.00 an hour
+    2027-01-11: 112.00 for 280 min + 12.50 for 1 long break = 124.50
+      06:50-08:50 at Lido: lessons 90, changing 20, top-up 10
+      15:30-18:10 at School: lessons 75, changing 40, travel 20, gaps 25
+    Canceled: 2027-01-11: 17:15-18:00 at School, too late, so paid
+    Pay: 124.50
+
+  Ben, at 21.50 an hour
+    2027-01-11: 57.33 for 160 min
+      13:50-16:30 at School: lessons 135, changing 25
+    Warning: 2027-01-11: 135 min in the water without a rest, 14:00-16:20 (limit 120)
+    Pay: 57.33
+
+  Cleo, at 22.00 an hour
+    Canceled: 2027-01-11: 09:00-09:45 at Lido, in time, so not paid
+    Pay: 0.00
+
+  Total pay: 181.83
+
+  """
+
+test "pay prints the statements, from a file or standard input" with scenarios {
+  with_tool(() => {
+    expect run_command("pay roster.json") == CommandResult { stdout: example_pay }
+    expect run_command("pay -", input: example_json()) == CommandResult { stdout: example_pay }
+  })
+}
+
+test "a bad roster exits with 1, and one that can't be read with 2" with scenarios {
+  with_tool(() => {
+    expect run_command("pay -", input: example_json().replace("07:30", "7.30"))
+      == refusal(1, `"lessons[1].start": must be a time from 00:00 to 23:59`)
+    expect run_command("pay -", input: example_json().replace(`"name": "Ben"`, `"name": "Bo"`))
+      == refusal(1, `lesson 6: "Ben" isn't one of the instructors`)
+    expect run_command("pay x") == refusal(2, `"x": no such file or folder`)
+    expect run_command("pay").exit_code == 2
+  })
+}
+
+test "a damaged roster is paid or refused, and never crashes" (position: u16, new_byte: u8?) {
+  var source = example_json().into_bytes()
+  index = Int(position) % source.size
+  if new_byte is some(byte) { source[index] = byte } else { source.truncate(index) }
+  loaded = Roster.from_json(source) catch _ { return }
+  expect report.statements_text(loaded.statements(), loaded.agreement).contains("Total pay")
+}

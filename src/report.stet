@@ -1,0 +1,107 @@
+// Words the library's answers for a supervisor.
+import printf
+import time
+import ./agreement { Agreement }
+import ./blocks { Block }
+import ./bookings { Booking }
+import ./clock { Instant }
+import ./lessons { Lesson }
+import ./pay { Day }
+import ./roster { Statement }
+import ./warnings { Warning }
+
+pub fn statements_text(statements: [Statement], agreement: Agreement) -> Text {
+  var out = ""
+  for statement in statements {
+    instructor = statement.instructor
+    add_line(edit out, "{instructor.name}, at {instructor.hourly_rate} an hour")
+    for day in statement.days {
+      add_line(edit out, "  {day_text(day)}")
+      for block in day.blocks { add_line(edit out, "    {block_text(block)}") }
+    }
+
+    for booking in statement.cancellations {
+      add_line(edit out, "  Canceled: {cancellation_text(booking, agreement)}")
+    }
+
+    add_warnings(edit out, statement.warnings, agreement)
+    add_line(edit out, "  Pay: {statement.total()}")
+    add_line(edit out, "")
+  }
+
+  add_line(edit out, "Total pay: {statements.sum(statement => statement.total())}")
+  out
+}
+
+// Names come from the roster, and mustn't be able to forge a line or control the terminal.
+fn add_line(edit out: Text, line: Str) {
+  out.add(printf.replace_control_chars(line))
+  out.push('\n')
+}
+
+fn add_warnings(edit out: Text, warnings: [Warning], agreement: Agreement) {
+  for warning in warnings {
+    add_line(edit out, "  Warning: {warning.date()}: {warning_text(warning, agreement)}")
+  }
+}
+
+fn day_text(day: Day) -> Text {
+  wages = "{day.date}: {day.wages} for {day.paid_minutes} min"
+  if day.premium_count == 0 { return wages }
+  breaks = day.premium_count.with_noun("long break", "long breaks")
+  "{wages} + {day.premiums} for {breaks} = {day.total()}"
+}
+
+fn block_text(block: Block) -> Text {
+  headings = [
+    ("lessons", block.minutes.lessons),
+    ("changing", block.minutes.changing),
+    ("travel", block.minutes.travel),
+    ("gaps", block.minutes.gaps),
+    ("top-up", block.minutes.top_up),
+  ]
+  parts = headings.filter(heading => heading.1 > 0).map(((name, minutes)) => "{name} {minutes}")
+  var pools = block.lessons.map(lesson => lesson.pool)
+  pools.dedup()
+  "{span_text(block.date, block.start, block.paid_end)} at {pools.join(", then ")}: {parts.join(", ")}"
+}
+
+fn cancellation_text(booking: Booking, agreement: Agreement) -> Text {
+  lesson = booking.lesson
+  verdict = if booking.is_paid(agreement) { "too late, so paid" } else { "in time, so not paid" }
+  "{lesson.date}: {lesson_text(lesson, lesson.date)}, {verdict}"
+}
+
+fn warning_text(warning: Warning, agreement: Agreement) -> Text {
+  date = warning.date()
+  limits = agreement.water
+  match warning {
+    :long_stretch(stretch) => {
+      span = span_text(date, stretch.start, stretch.end)
+      "{stretch.minutes} min in the water without a rest, {span} (limit {limits.max_stretch_minutes})"
+    }
+    :long_day(_, minutes) =>
+      "{minutes} min in the water that day (limit {limits.max_daily_minutes})"
+    :overlap(first, second) => "{lesson_text(first, date)} overlaps {lesson_text(second, date)}"
+    :rushed_trip(first, second, minutes_short) => {
+      trip = "from {lesson_text(first, date)} to {lesson_text(second, date)}"
+      "{minutes_short} min too little to change and travel {trip}"
+    }
+  }
+}
+
+fn lesson_text(lesson: Lesson, date: time.Date) -> Text {
+  "{span_text(date, lesson.starts_at(), lesson.ends_at())} at {lesson.pool}"
+}
+
+fn span_text(date: time.Date, start: Instant, end: Instant) -> Text {
+  "{time_text(date, start)}-{time_text(date, end)}"
+}
+
+// A time on another date is marked, as in 00:30(+1d).
+fn time_text(date: time.Date, at: Instant) -> Text {
+  days_later = at.floor_div(clock.minutes_per_day) - date.day_number()
+  shown = clock.time_at(at)
+  if days_later == 0 { return "{shown}" }
+  "{shown}({if days_later > 0 { "+" } else { "" }}{days_later}d)"
+}
