@@ -1,0 +1,49 @@
+// Prices one extra lesson for each instructor.
+import ./agreement { Agreement, Money }
+import ./bookings { Booking }
+import ./lessons { Lesson, Name }
+import ./pools { Pools }
+import ./roster { Roster, Schedule, Statement }
+import ./warnings { Warning }
+
+// What would change if one instructor took the lesson. The numbers can be negative, since a lesson
+// may join two blocks that each had a minimum call, or end a long break.
+pub data Quote { instructor: Name, cost: Money, paid_minutes: Int, new_warnings: List<Warning> }
+
+// Returns those who could take the lesson with no new warning first, and each group cheapest first.
+pub fn quote_extra(roster: Roster, extra: Lesson) -> List<Quote> {
+  if not roster.pools.has(extra.pool) { fail pools.Problem.unknown_pool(extra.pool) }
+
+  quotes = roster.schedules.map(schedule => quote(schedule, extra, roster.agreement, roster.pools))
+  quotes.sorted_by(each_quote => (not each_quote.new_warnings.is_empty(), each_quote.cost.units))
+}
+
+// This compares whole statements, since a lesson near midnight can change another day's pay too.
+fn quote(schedule: Schedule, extra: Lesson, agreement: Agreement, pools: Pools) -> Quote {
+  extended = Schedule { ..schedule, bookings: schedule.bookings + [Booking { lesson: extra }] }
+  before = schedule.statement(agreement, pools)
+  after = extended.statement(agreement, pools)
+  Quote {
+    instructor: schedule.instructor.name,
+    cost: after.total() - before.total(),
+    paid_minutes: paid_minutes(after) - paid_minutes(before),
+    new_warnings: added_warnings(before.warnings, after.warnings),
+  }
+}
+
+fn paid_minutes(statement: Statement) -> Int { statement.days.sum(day => day.paid_minutes) }
+
+// Warnings are counted, so that one more of a kind that was already there is still new.
+fn added_warnings(before: [Warning], after: [Warning]) -> List<Warning> {
+  var unmatched = Map<Warning, Int>(), added = List<Warning>()
+  for warning in before { unmatched.increment(warning) }
+  for warning in after {
+    if edit unmatched.get(warning) is some(count) and count > 0 {
+      count -= 1
+    } else {
+      added.push(warning)
+    }
+  }
+
+  added
+}
