@@ -2,6 +2,10 @@
 import cli
 import io
 import system
+import time
+import ./clock { ClockTime }
+import ./lessons { Length, Lesson, Name }
+import ./quotes { quote_extra }
 import ./report
 import ./roster { Roster }
 
@@ -9,9 +13,21 @@ import ./roster { Roster }
 data Options { command: Command }
 
 type Command =
-  | pay(roster: cli.FileOrDash)  // show each instructor's blocks, pay and warnings
+  | pay(roster: cli.FileOrDash)           // show each instructor's blocks, pay and warnings
+  | quote(roster: cli.FileOrDash, Extra)  // price an extra lesson for each instructor
+
+data Extra {
+  date: time.Date,   // the lesson's date, as in 2027-01-11
+  start: ClockTime,  // when it starts, as in 16:30
+  minutes: Length,   // how long it lasts
+  pool: Name,        // one of the roster's pools
+}
 
 Options is cli.Cli { command as "COMMAND" }
+
+Extra is cli.Cli {
+  date as "--date DATE", start as "--start TIME", pool as "--pool NAME"
+}
 
 type Failure = unreadable(Text) | refused(Text) | output_lost(Text)
 
@@ -25,6 +41,14 @@ fn run(command: Command) {
     :pay(file) => {
       loaded = load(file)
       report.statements_text(loaded.statements(), loaded.agreement)
+    }
+    :quote(file, Extra { date, start, minutes, pool }) => {
+      loaded = load(file)
+      offers = quote_extra(loaded, Lesson { date, start, minutes, pool }) catch e {
+        fail Failure.refused("{e}")
+      }
+
+      report.quotes_text(offers, loaded.agreement)
     }
   }
 

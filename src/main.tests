@@ -39,6 +39,26 @@ test "pay prints the statements, from a file or standard input" with scenarios {
   })
 }
 
+const example_quotes = """
+  Ana: 0.00, for 0 more paid min
+  Cleo: 44.00, for 120 more paid min
+  Ben: 14.34, for 40 more paid min
+    Warning: 2027-01-11: 165 min in the water without a rest, 14:00-17:00 (limit 120)
+
+  """
+
+test "quote prices a lesson, and refuses one that can't be taught" with scenarios {
+  quote = "quote roster.json --date 2027-01-11"
+  with_tool(() => {
+    expect run_command("{quote} --start 16:30 --minutes 30 --pool School")
+      == CommandResult { stdout: example_quotes }
+    expect run_command("{quote} --start 16:30 --minutes 30 --pool Sea")
+      == refusal(1, `"Sea" isn't one of the pools`)
+    expect run_command("{quote} --start 16:30 --minutes 0 --pool School").exit_code == 2
+    expect run_command("{quote} --start 25:00 --minutes 30 --pool School").exit_code == 2
+  })
+}
+
 test "a bad roster exits with 1, and one that can't be read with 2" with scenarios {
   with_tool(() => {
     expect run_command("pay -", input: example_json().replace("07:30", "7.30"))

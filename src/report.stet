@@ -7,6 +7,7 @@ import ./bookings { Booking }
 import ./clock { Instant }
 import ./lessons { Lesson }
 import ./pay { Day }
+import ./quotes { Quote }
 import ./roster { Statement }
 import ./warnings { Warning }
 
@@ -30,6 +31,22 @@ pub fn statements_text(statements: [Statement], agreement: Agreement) -> Text {
   }
 
   add_line(edit out, "Total pay: {statements.sum(statement => statement.total())}")
+  out
+}
+
+pub fn quotes_text(quotes: [Quote], agreement: Agreement) -> Text {
+  if quotes.is_empty() { return "The roster has no instructors.\n" }
+
+  var out = ""
+  for quote in quotes {
+    change = if quote.paid_minutes < 0 { "fewer" } else { "more" }
+    add_line(
+      edit out,
+      "{quote.instructor}: {quote.cost}, for {quote.paid_minutes.abs()} {change} paid min",
+    )
+    add_warnings(edit out, quote.new_warnings, agreement)
+  }
+
   out
 }
 

@@ -23,3 +23,10 @@ test "a name can't forge a line" {
   add_line(edit out, "Ana\n  Pay: 999")
   expect out.lines().size == 1
 }
+
+expect quotes_text([], terms()) == "The roster has no instructors.\n"
+
+expect quotes_text(
+  [Quote { instructor: "Ana", cost: -36, paid_minutes: -90, new_warnings: [] }],
+  terms(),
+) == "Ana: -36.00, for 90 fewer paid min\n"
