@@ -1,0 +1,58 @@
+#!/bin/sh
+# Runs the built program on a year of a large roster, and on the largest values that it accepts.
+set -eu
+
+expect_line() {
+  grep -qxF -- "$1" out || { echo "expected '$1', but the output ends: $(tail -n 3 out)"; exit 1; }
+}
+
+# 200 instructors teach five lessons on 336 days. Each day pays 104.00 for 06:50-08:50 and
+# 15:50-18:10, and a premium of 12.50.
+awk 'BEGIN {
+  print "{\"agreement\": {\"changing\": {\"before_minutes\": 10, \"after_minutes\": 10},"
+  print "\"paid_gap_minutes\": 30, \"minimum_call_minutes\": 120, \"required_notice_minutes\": 1440,"
+  print "\"split_day\": {\"break_over_minutes\": 180, \"premium\": 12.50},"
+  print "\"water\": {\"max_stretch_minutes\": 120, \"rest_minutes\": 15, \"max_daily_minutes\": 240}},"
+  print "\"pools\": [\"Lido\", \"School\"],"
+  print "\"travel\": [{\"from\": \"Lido\", \"to\": \"School\", \"minutes\": 20}], \"instructors\": ["
+  for (who = 1; who <= 200; who++)
+    printf "%s{\"name\": \"N%d\", \"hourly_rate\": 24}\n", (who > 1 ? "," : ""), who
+  print "], \"lessons\": ["
+  split("17:30 07:00 16:20 08:00 07:30", start, " ")
+  split("School Lido School Lido Lido", pool, " ")
+  for (n = 1; n <= 5; n++) for (month = 12; month >= 1; month--) for (day = 1; day <= 28; day++)
+    for (who = 1; who <= 200; who++) {
+      printf "%s{\"instructor\": \"N%d\", \"date\": \"2027-%02d-%02d\",", comma, who, month, day
+      printf " \"start\": \"%s\", \"minutes\": 30, \"pool\": \"%s\"}\n", start[n], pool[n]
+      comma = ","
+    }
+  print "]}"
+}' > year.json
+
+"$PROGRAM" pay year.json > out
+expect_line "Total pay: 7828800.00"
+"$PROGRAM" quote year.json --date 2027-06-30 --start 12:00 --minutes 30 --pool Lido > out
+expect_line "N200: 48.00, for 120 more paid min"
+
+cat > extreme.json <<'JSON'
+{
+  "agreement": {
+    "changing": {"before_minutes": 1440, "after_minutes": 1440},
+    "paid_gap_minutes": 1440, "minimum_call_minutes": 1440,
+    "required_notice_minutes": 9223372036854775807,
+    "split_day": {"break_over_minutes": 0, "premium": 10000000, "max_per_day": 9223372036854775807},
+    "water": {"max_stretch_minutes": 0, "rest_minutes": 1440, "max_daily_minutes": 0}
+  },
+  "pools": ["Lido"],
+  "instructors": [{"name": "Ana", "hourly_rate": 10000000}],
+  "lessons": [
+    {"instructor": "Ana", "date": "0000-01-01", "start": "00:00", "minutes": 1440, "pool": "Lido"},
+    {"instructor": "Ana", "date": "9999-12-31", "start": "23:59", "minutes": 1440, "pool": "Lido"}
+  ]
+}
+JSON
+
+"$PROGRAM" pay extreme.json > out
+expect_line "Total pay: 1440000000.00"
+"$PROGRAM" quote extreme.json --date 2027-01-11 --start 12:00 --minutes 1440 --pool Lido > out
+expect_line "Ana: 720000000.00, for 4320 more paid min"
