@@ -14,8 +14,6 @@ pub data Tally {
   top_up: Int = 0,
 }
 
-pub fn Tally.total(self) -> Int { @lessons + @changing + @travel + @gaps + @top_up }
-
 // Work with no more than short gaps in it, and the paid time that follows.
 pub data Block {
   date: time.Date,  // The date of its first lesson.
@@ -26,10 +24,63 @@ pub data Block {
   lessons: List<Lesson>,
 }
 
+// The block pays for the whole lesson, and for changing on both sides of it.
+pub spec fn holds(block: Block, lesson: Lesson, changing: Changing) -> Bool {
+  block.start <= lesson.starts_at() - changing.before_minutes
+    and lesson.ends_at() + changing.after_minutes <= block.work_end
+}
+
+spec fn adds_up(block: Block) -> Bool {
+  tally = block.minutes
+  tally.lessons + tally.changing + tally.travel + tally.gaps + tally.top_up
+    == block.paid_end - block.start
+}
+
+spec fn is_only_work(block: Block) -> Bool {
+  block.start < block.work_end == block.paid_end and adds_up(block)
+}
+
 // Returns the blocks in order. Every lesson has to be at one of the pools.
 pub fn paid_blocks(lessons: [Lesson], agreement: Agreement, pools: Pools) -> List<Block> {
+  claim every block in result {
+    block.start < block.work_end <= block.paid_end and adds_up(block)
+  }
+
+  claim every lesson in lessons {
+    any block in result { holds(block, lesson, agreement.changing) }
+  }
+
+  // No minute is paid twice.
+  claim every j in 0..result.size {
+    every i in 0..j { result[i].paid_end <= result[j].start }
+  }
+
+  // Whatever is left unpaid between two blocks is longer than the agreed gap.
+  claim every i in 1..result.size {
+    result[i].start == result[i - 1].paid_end
+      or result[i].start - result[i - 1].paid_end > agreement.paid_gap_minutes
+  }
+
+  // A block is paid for the minimum call, unless the next one takes over first.
+  claim every i in 0..result.size {
+    result[i].paid_end >= result[i].start + agreement.minimum_call_minutes
+      or (i + 1 < result.size and result[i].paid_end == result[i + 1].start)
+  }
+
   var blocks = group(in_order(lessons), agreement, pools)
+  spec work = blocks
   for index in 0..blocks.size {
+    invariant blocks.size == work.size
+    invariant every i in index..blocks.size { identical(blocks[i], work[i]) }
+    invariant every i in 0..blocks.size {
+      blocks[i].start == work[i].start and blocks[i].work_end == work[i].work_end
+    }
+
+    invariant every i in 0..index {
+      blocks[i].paid_end >= work[i].start + agreement.minimum_call_minutes
+        or (i + 1 < work.size and blocks[i].paid_end == work[i + 1].start)
+    }
+
     next_start = blocks.get(index + 1)?.start
     blocks[index].top_up(next_start, agreement)
   }
@@ -38,6 +89,21 @@ pub fn paid_blocks(lessons: [Lesson], agreement: Agreement, pools: Pools) -> Lis
 }
 
 fn group(sorted: [Lesson], agreement: Agreement, pools: Pools) -> List<Block> {
+  proved require every j in 0..sorted.size {
+    every i in 0..j { sorted[i].starts_at() <= sorted[j].starts_at() }
+  }
+
+  claim every block in result { is_only_work(block) }
+  claim every lesson in sorted {
+    any block in result { holds(block, lesson, agreement.changing) }
+  }
+
+  claim every j in 0..result.size {
+    every i in 0..j {
+      result[j].start - result[i].work_end > agreement.paid_gap_minutes
+    }
+  }
+
   first = sorted.first() else return []
   changing = agreement.changing
   var blocks = List<Block>(), block = Block.open(first, changing, 0)
@@ -45,7 +111,14 @@ fn group(sorted: [Lesson], agreement: Agreement, pools: Pools) -> List<Block> {
   // The instructor sets off from the lesson that ends last, which in an overlap may not be the
   // one that starts last.
   var latest = first
-  for lesson in sorted[1..] {
+  for index in 1..sorted.size {
+    invariant every done in sorted[..index] {
+      holds(block, done, changing) or any closed in blocks { holds(closed, done, changing) }
+    }
+
+    invariant block.start <= sorted[index - 1].starts_at() - changing.before_minutes
+
+    lesson = sorted[index]
     travel = paid_travel(latest, lesson, pools)
     if agreement.pays_gap(work_start(lesson, changing, travel) - block.work_end) {
       block.add(lesson, changing, travel)
