@@ -1,0 +1,70 @@
+// What follows from the claims of `paid_blocks`, stated minute by minute as an instructor would
+// check it.
+import ./agreement { Agreement }
+import ./blocks { Block, paid_blocks }
+import ./clock { Instant }
+import ./lessons { Lesson }
+import ./pools { Pools }
+
+spec fn pays(block: Block, minute: Instant) -> Bool { block.start <= minute < block.paid_end }
+
+spec fn is_paid(blocks: [Block], minute: Instant) -> Bool {
+  any block in blocks { pays(block, minute) }
+}
+
+pub proof fn no_minute_is_paid_twice(
+  lessons: [Lesson],
+  agreement: Agreement,
+  pools: Pools,
+  minute: Instant,
+) {
+  claim paid_blocks(lessons, agreement, pools).count(block => pays(block, minute)) <= 1
+}
+
+// This covers a gap between any two paid minutes, whether of lessons, changing, travel or a top-up.
+pub proof fn a_short_gap_is_paid(
+  lessons: [Lesson],
+  agreement: Agreement,
+  pools: Pools,
+  before: Instant,
+  minute: Instant,
+  after: Instant,
+) {
+  require before < minute < after, after - before - 1 <= agreement.paid_gap_minutes
+
+  spec blocks = paid_blocks(lessons, agreement, pools)
+
+  claim if is_paid(blocks, before) and is_paid(blocks, after) { is_paid(blocks, minute) }
+
+  if is_paid(blocks, before) and is_paid(blocks, after) { paid_or_in_a_break(blocks, minute) }
+}
+
+proof fn paid_or_in_a_break(blocks: [Block], minute: Instant) {
+  require any block in blocks { block.start <= minute }
+  require any block in blocks { minute < block.paid_end }
+  require every block in blocks { block.start < block.paid_end }
+  require every j in 0..blocks.size {
+    every i in 0..j { blocks[i].paid_end <= blocks[j].start }
+  }
+
+  claim is_paid(blocks, minute)
+    or any i in 1..blocks.size { blocks[i - 1].paid_end <= minute < blocks[i].start }
+
+  last = blocks.size - 1
+  if last > 0 and minute < blocks[last - 1].paid_end { paid_or_in_a_break(blocks[..last], minute) }
+}
+
+pub proof fn every_call_is_paid_the_minimum(
+  lessons: [Lesson],
+  agreement: Agreement,
+  pools: Pools,
+  minute: Instant,
+) {
+  spec blocks = paid_blocks(lessons, agreement, pools)
+
+  claim every block in blocks {
+    if block.start <= minute < block.start + agreement.minimum_call_minutes {
+      is_paid(blocks, minute)
+    }
+  }
+}
