@@ -13,8 +13,19 @@ pub fn Booking.is_paid(self, agreement: Agreement) -> Bool {
   }
 }
 
+// Only a cancellation with enough notice takes away a lesson's pay.
+spec fn is_owed(booking: Booking, agreement: Agreement) -> Bool {
+  not (booking.status is :canceled(notice) and notice >= agreement.required_notice_minutes)
+}
+
+pub spec fn owed_lessons(bookings: [Booking], agreement: Agreement) -> [Lesson] {
+  bookings.filter(booking => is_owed(booking, agreement)).map(booking => booking.lesson)
+}
+
 // A Lesson has no status, so from here on nothing can pay a canceled one differently.
 pub fn paid_lessons(bookings: [Booking], agreement: Agreement) -> List<Lesson> {
+  claim result == owed_lessons(bookings, agreement)
+
   bookings.filter(booking => booking.is_paid(agreement)).map(booking => booking.lesson)
 }
 

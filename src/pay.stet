@@ -29,6 +29,13 @@ pub fn paid_days(
 
 fn price_day(blocks: [Block], hourly_rate: Price, split_day: SplitDay) -> Day {
   require not blocks.is_empty()
+  require every block in blocks { block.start <= block.paid_end }
+
+  claim result.blocks == blocks
+  claim result.paid_minutes == blocks.sum(block => block.paid_end - block.start)
+  claim -30 < result.wages.units * 60 - hourly_rate.units * result.paid_minutes <= 30
+  claim result.premium_count == premiums_owed(blocks, split_day)
+  claim result.premiums.units == split_day.premium.units * result.premium_count
 
   paid_minutes = blocks.sum(block => block.paid_end - block.start)
   premium_count = count_premiums(blocks, split_day)
@@ -47,7 +54,18 @@ fn wages_for(minutes: Int, hourly_rate: Price) -> Money {
   Money.units((hourly_rate.units * minutes + 30) / 60)
 }
 
+spec fn long_breaks_in(blocks: [Block], longest_short: Int) -> Int {
+  range_list(1, blocks.size).count(i => blocks[i].start > blocks[i - 1].paid_end + longest_short)
+}
+
+spec fn premiums_owed(blocks: [Block], split_day: SplitDay) -> Int {
+  earned = long_breaks_in(blocks, split_day.break_over_minutes)
+  min(earned, split_day.max_per_day else earned)
+}
+
 fn count_premiums(blocks: [Block], split_day: SplitDay) -> Int {
+  claim result == premiums_owed(blocks, split_day)
+
   var long_breaks = 0
   for index in 1..blocks.size {
     unpaid = blocks[index].start - blocks[index - 1].paid_end

@@ -1,9 +1,10 @@
-// What follows from the claims of `paid_blocks`, stated minute by minute as an instructor would
-// check it.
-import ./agreement { Agreement }
+// The pay rules that span several blocks or calls, stated as an instructor would check them.
+import ./agreement { Agreement, Price }
 import ./blocks { Block, paid_blocks }
+import ./bookings { Booking, owed_lessons }
 import ./clock { Instant }
 import ./lessons { Lesson }
+import ./pay { paid_days }
 import ./pools { Pools }
 
 spec fn pays(block: Block, minute: Instant) -> Bool { block.start <= minute < block.paid_end }
@@ -66,5 +67,46 @@ pub proof fn every_call_is_paid_the_minimum(
     if block.start <= minute < block.start + agreement.minimum_call_minutes {
       is_paid(blocks, minute)
     }
+  }
+}
+
+// The two schedules differ only in that some lessons were canceled without enough notice.
+spec fn differ_by_late_cancellations(
+  planned: [Booking],
+  actual: [Booking],
+  agreement: Agreement,
+) -> Bool {
+  actual.size == planned.size and every i in 0..planned.size {
+    actual[i].lesson == planned[i].lesson
+      and (actual[i].status == planned[i].status
+        or (planned[i].status is :taught
+          and actual[i].status is :canceled(notice)
+          and notice < agreement.required_notice_minutes))
+  }
+}
+
+pub proof fn a_late_cancellation_pays_as_taught(
+  planned: [Booking],
+  actual: [Booking],
+  hourly_rate: Price,
+  agreement: Agreement,
+  pools: Pools,
+) {
+  require differ_by_late_cancellations(planned, actual, agreement)
+
+  claim paid_days(actual, hourly_rate, agreement, pools)
+    == paid_days(planned, hourly_rate, agreement, pools)
+
+  same_lessons_are_owed(planned, actual, agreement)
+}
+
+proof fn same_lessons_are_owed(planned: [Booking], actual: [Booking], agreement: Agreement) {
+  require differ_by_late_cancellations(planned, actual, agreement)
+
+  claim owed_lessons(actual, agreement) == owed_lessons(planned, agreement)
+
+  last = planned.size - 1
+  if last >= 0 {
+    same_lessons_are_owed(planned[..last], actual[..last], agreement)
   }
 }
