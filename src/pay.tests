@@ -1,5 +1,5 @@
 import ./lessons { Lesson }
-import ./samples { canceled, date, lesson, taught, terms, town }
+import ./samples { Draft, canceled, date, lesson, taught, terms, town }
 
 fn days_of(lessons: [Lesson], agreement: Agreement = terms()) -> List<Day> {
   paid_days(taught(lessons), 24, agreement, town())
@@ -66,4 +66,12 @@ test "a lesson canceled with enough notice pays as though it had never been book
 test "a replacement in a canceled lesson's time isn't paid on top of it" {
   bookings = [canceled(lesson("07:00", 150), 60), Booking { lesson: lesson("07:00", 150) }]
   expect paid_days(bookings, 24, terms(), town())[0].paid_minutes == 150
+}
+
+test "every block is paid once, on its own date" (drafts: List<Draft>) {
+  lessons = drafts.map(draft => draft.lesson())
+  days = days_of(lessons)
+  expect days.flat_map(day => day.blocks) == paid_blocks(lessons, terms(), town())
+  expect days.all(day => day.blocks.all(block => block.date == day.date))
+  expect days.size <= 1 or days.map(day => day.date) == [date(11), date(12)]
 }
