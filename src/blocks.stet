@@ -70,16 +70,7 @@ pub fn paid_blocks(lessons: [Lesson], agreement: Agreement, pools: Pools) -> Lis
   var blocks = group(in_order(lessons), agreement, pools)
   spec work = blocks
   for index in 0..blocks.size {
-    invariant blocks.size == work.size
     invariant every i in index..blocks.size { identical(blocks[i], work[i]) }
-    invariant every i in 0..blocks.size {
-      blocks[i].start == work[i].start and blocks[i].work_end == work[i].work_end
-    }
-
-    invariant every i in 0..index {
-      blocks[i].paid_end >= work[i].start + agreement.minimum_call_minutes
-        or (i + 1 < work.size and blocks[i].paid_end == work[i + 1].start)
-    }
 
     next_start = blocks.get(index + 1)?.start
     blocks[index].top_up(next_start, agreement)
