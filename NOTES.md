@@ -24,4 +24,19 @@ SPEC.md is silent on these, and each changes what someone is paid. This is what'
 
 ## Other rules
 - Times are read off the wall clock. A change of the clocks during a block is ignored.
-- The order of the lessons in a roster makes no difference.
+- The order of the lessons in a roster makes no difference to pay.
+- Changing and travel are work. A gap is the time that's left after them, and they count toward the
+  minimum call.
+- Travel is placed just before changing for the next lesson, and is from the pool of the lesson that
+  ended last. Where lessons are too close for changing and travel, only the time between is paid.
+- A block belongs to the date of its first lesson, even if it runs past midnight. Only a break
+  between two blocks of one date can earn a premium, and it's measured from the end of any top-up.
+- Exactly the required notice is enough. A late cancellation brings its changing, travel, gaps,
+  top-up and premium with it, but is never time in the water or a clash.
+- Wages are rounded once for each instructor and day, to the nearest cent, with half a cent going up.
+- Every minute of a taught lesson is in the water, and no other minute is. A lesson counts toward
+  the daily limit of the date on which it starts. Reaching a limit exactly is allowed.
+- Lessons that overlap, or leave no time to travel, get a warning and are still paid, each minute
+  once. Two pools with a travel time of 0 are one site, where lessons can be back to back.
+- Warnings don't change the exit code. A quote lists only those that the lesson causes or changes.
+- Names are matched exactly, including case.
