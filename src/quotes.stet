@@ -4,11 +4,18 @@ import ./bookings { Booking }
 import ./lessons { Lesson, Name }
 import ./pools { Pools }
 import ./roster { Roster, Schedule, Statement }
-import ./warnings { Warning }
+import ./warnings { Warning, find_warnings }
 
 // What would change if one instructor took the lesson. The numbers can be negative, since a lesson
 // may join two blocks that each had a minimum call, or end a long break.
 pub data Quote { instructor: Name, cost: Money, paid_minutes: Int, new_warnings: List<Warning> }
+
+// Each warning is listed once for every time that it comes up after, and didn't before.
+spec fn are_added(added: [Warning], before: [Warning], after: [Warning]) -> Bool {
+  every warning: Warning {
+    added.count_of(warning) == max(after.count_of(warning) - before.count_of(warning), 0)
+  }
+}
 
 // Returns those who could take the lesson with no new warning first, and each group cheapest first.
 pub fn quote_extra(roster: Roster, extra: Lesson) -> List<Quote> {
@@ -20,6 +27,11 @@ pub fn quote_extra(roster: Roster, extra: Lesson) -> List<Quote> {
 
 // This compares whole statements, since a lesson near midnight can change another day's pay too.
 fn quote(schedule: Schedule, extra: Lesson, agreement: Agreement, pools: Pools) -> Quote {
+  spec had = find_warnings(schedule.bookings, agreement, pools)
+  spec would_have = find_warnings(schedule.bookings + [Booking { lesson: extra }], agreement, pools)
+
+  claim are_added(result.new_warnings, had, would_have)
+
   extended = Schedule { ..schedule, bookings: schedule.bookings + [Booking { lesson: extra }] }
   before = schedule.statement(agreement, pools)
   after = extended.statement(agreement, pools)
@@ -35,9 +47,24 @@ fn paid_minutes(statement: Statement) -> Int { statement.days.sum(day => day.pai
 
 // Warnings are counted, so that one more of a kind that was already there is still new.
 fn added_warnings(before: [Warning], after: [Warning]) -> List<Warning> {
+  claim are_added(result, before, after)
+
   var unmatched = Map<Warning, Int>(), added = List<Warning>()
-  for warning in before { unmatched.increment(warning) }
-  for warning in after {
+  for index, warning in before {
+    invariant every other: Warning {
+      (unmatched.get(other) else 0) == before[..index].count_of(other)
+    }
+
+    unmatched.increment(warning)
+  }
+
+  for index, warning in after {
+    invariant are_added(added, before, after[..index])
+    invariant every other: Warning {
+      (unmatched.get(other) else 0)
+        == max(before.count_of(other) - after[..index].count_of(other), 0)
+    }
+
     if edit unmatched.get(warning) is some(count) and count > 0 {
       count -= 1
     } else {

@@ -1,5 +1,5 @@
 import ./roster { Instructor }
-import ./samples { Draft, example_json, lesson, taught, terms, town }
+import ./samples { Draft, date, example_json, lesson, minutes_in_water, taught, terms, town }
 
 fn quote_for(lessons: [Lesson], extra: Lesson) -> Quote {
   instructor = Instructor { name: "Ana", hourly_rate: 24 }
@@ -29,6 +29,33 @@ test "a warning is new only if the lesson causes it or makes it worse" {
   expect quote_for(too_long, lesson("16:00")).new_warnings.is_empty()
   expect quote_for(too_long, lesson("09:10")).new_warnings is [:long_stretch(_)]
   expect quote_for([lesson("07:00"), lesson("07:00")], lesson("07:00")).new_warnings.size == 1
+}
+
+test "a lesson that passes the daily limit, or goes further past it, is quoted with a warning" {
+  nearly_full: List<Lesson> = [lesson("07:00", 120), lesson("16:00", 90)]
+  expect quote_for(nearly_full, lesson("12:00", 30)).new_warnings.is_empty()
+  expect quote_for(nearly_full, lesson("12:00", 31)).new_warnings == [:long_day(date(11), 241)]
+
+  too_full = nearly_full + [lesson("12:00", 31)]
+  expect quote_for(too_full, lesson("20:00")).new_warnings == [:long_day(date(11), 271)]
+  expect quote_for(too_full, lesson("20:00", day: 12)).new_warnings.is_empty()
+}
+
+test "a quote warns just when the lesson adds time in the water past the daily limit" (
+  drafts: List<Draft>,
+  draft: Draft,
+) {
+  lessons = drafts.map(other => other.lesson())
+  extra = draft.lesson()
+  that_day = lessons.filter(other => other.date == extra.date)
+  before = minutes_in_water(that_day).size
+  after = minutes_in_water(that_day + [extra]).size
+  long_days = quote_for(lessons, extra).new_warnings.filter(warning => warning is :long_day(_, _))
+  if after > before and after > terms().water.max_daily_minutes {
+    expect long_days == [:long_day(extra.date, after)]
+  } else {
+    expect long_days.is_empty()
+  }
 }
 
 test "nobody looks free for a lesson while they're teaching" (drafts: List<Draft>, draft: Draft) {

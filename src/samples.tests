@@ -78,6 +78,17 @@ pub fn Draft.lesson(self) -> Lesson {
   }
 }
 
+// The minutes of the lessons, counted from the start of January 11.
+pub fn minutes_in_water(lessons: [Lesson]) -> Set<Int> {
+  var minutes = Set<Int>()
+  for each_lesson in lessons {
+    start = (each_lesson.date.day - 11) * 1440 + each_lesson.start.since_midnight
+    for minute in start..start + each_lesson.minutes { minutes.add(minute) }
+  }
+
+  minutes
+}
+
 const example_bytes: [u8] = embed "../examples/roster.json"
 
 pub fn example_json() -> Text { example_bytes.utf8() else panic("the example is text") }

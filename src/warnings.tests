@@ -1,4 +1,4 @@
-import ./samples { Draft, Tens, at, canceled, date, lesson, taught, terms, town }
+import ./samples { Draft, Tens, at, canceled, date, lesson, minutes_in_water, taught, terms, town }
 
 fn warnings_of(lessons: [Lesson]) -> List<Warning> {
   find_warnings(taught(lessons), terms(changing: 10), town())
@@ -51,16 +51,6 @@ test "lessons on one site can be back to back" {
 test "a canceled lesson clashes with nothing" {
   bookings = [canceled(lesson("07:00"), 0), Booking { lesson: lesson("07:00", pool: "School") }]
   expect find_warnings(bookings, terms(), town()).is_empty()
-}
-
-fn minutes_in_water(lessons: [Lesson]) -> Set<Int> {
-  var minutes = Set<Int>()
-  for each_lesson in lessons {
-    start = (each_lesson.date.day - 11) * 1440 + each_lesson.start.since_midnight
-    for minute in start..start + each_lesson.minutes { minutes.add(minute) }
-  }
-
-  minutes
 }
 
 test "the water warnings match a count made minute by minute" (
