@@ -72,14 +72,56 @@ pub fn Statement.total(self) -> Money { @days.sum(day => day.total()) }
 pub fn Roster.from_json(source: [u8]) -> Roster { Roster(json.decode_strict<Input>(source)) }
 
 pub fn Roster.new(input: Input) -> Roster {
+  claim if succeeds { result.agreement == input.agreement }
+  claim if succeeds { identical(result.pools, Pools(input.pools, input.travel)) }
+  claim if succeeds {
+    result.schedules.map(schedule => schedule.instructor) == input.instructors
+  }
+
+  // Each instructor has their own lessons, and nobody else's.
+  claim if succeeds {
+    every schedule in result.schedules {
+      schedule.bookings == bookings_for(schedule.instructor.name, input.lessons)
+    }
+  }
+
+  // Each lesson goes to exactly one instructor.
+  claim if succeeds {
+    every entry in input.lessons {
+      input.instructors.count(instructor => instructor.name == entry.instructor) == 1
+    }
+  }
+
   pools = Pools(input.pools, input.travel)
   var schedules = Map<Text, Schedule>()
-  for instructor in input.instructors {
+  for index, instructor in input.instructors {
+    invariant schedules.entry_list().map(item => item.value.instructor)
+      == input.instructors[..index]
+    invariant every name, schedule in schedules {
+      schedule.instructor.name == name and schedule.bookings.is_empty()
+    }
+
+    invariant every name: Text {
+      input.instructors[..index].count(other => other.name == name) == Int(schedules.has(name))
+    }
+
     if schedules.has(instructor.name) { fail Problem.repeated_instructor(instructor.name) }
     schedules[instructor.name] = Schedule { instructor, bookings: [] }
   }
 
   for index, entry in input.lessons {
+    invariant schedules.entry_list().map(item => item.value.instructor) == input.instructors
+    invariant every name, schedule in schedules {
+      schedule.instructor.name == name
+        and schedule.bookings == bookings_for(name, input.lessons[..index])
+    }
+
+    invariant every name: Text {
+      input.instructors.count(other => other.name == name) == Int(schedules.has(name))
+    }
+
+    invariant every done in input.lessons[..index] { schedules.has(done.instructor) }
+
     edit schedule = schedules.get(entry.instructor)
       else fail Problem.unknown_instructor(index + 1, entry.instructor)
     if not pools.has(entry.pool) { fail Problem.unknown_pool(index + 1, entry.pool) }
@@ -89,7 +131,18 @@ pub fn Roster.new(input: Input) -> Roster {
   Roster { agreement: input.agreement, pools, schedules: schedules.values() }
 }
 
+pub spec fn bookings_for(name: Str, entries: [Entry]) -> [Booking] {
+  entries.filter(entry => entry.instructor == name).map(entry => entry.booking())
+}
+
 fn Entry.booking(self) -> Booking {
+  claim result.lesson.date == @date and result.lesson.start == @start
+  claim result.lesson.minutes == @minutes and result.lesson.pool == @pool
+  claim match result.status {
+    :taught => @canceled is none
+    :canceled(notice) => @canceled is some(given) and given.notice_minutes == notice
+  }
+
   Booking {
     lesson: Lesson { date: @date, start: @start, minutes: @minutes, pool: @pool },
     status: if @canceled is some(canceled) { :canceled(canceled.notice_minutes) } else { :taught },

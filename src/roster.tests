@@ -1,4 +1,4 @@
-import ./samples { example_json }
+import ./samples { canceled, example_json, lesson }
 
 fn edited(from: Str, to: Str) -> Roster { Roster.from_json(example_json().replace(from, to)) }
 
@@ -8,6 +8,13 @@ test "each instructor is paid for their own lessons, at their own rate" {
     == ["Ana 124.50", "Ben 57.33", "Cleo 0.00"]
   expect statements.map(statement => statement.cancellations.size) == [1, 0, 1]
   expect statements.map(statement => statement.warnings.size) == [0, 1, 0]
+}
+
+test "a roster's notice counts to the minute" {
+  (notice, pay) = each((0, "44.00"), (1439, "44.00"), (1440, "0.00"), (1441, "0.00"))
+  cleo = edited("2880", "{notice}").statements()[2]
+  expect "{cleo.total()}" == pay
+  expect cleo.cancellations == [canceled(lesson("09:00", 45), notice)]
 }
 
 test "a name that doesn't match is refused" {
