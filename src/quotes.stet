@@ -4,7 +4,7 @@ import ./bookings { Booking }
 import ./lessons { Lesson, Name }
 import ./pools { Pools }
 import ./roster { Roster, Schedule, Statement }
-import ./warnings { Warning, find_warnings }
+import ./warnings { Warning }
 
 // What would change if one instructor took the lesson. The numbers can be negative, since a lesson
 // may join two blocks that each had a minimum call, or end a long break.
@@ -17,8 +17,30 @@ spec fn are_added(added: [Warning], before: [Warning], after: [Warning]) -> Bool
   }
 }
 
+spec fn may_come_before(first: Quote, second: Quote) -> Bool {
+  if first.new_warnings.is_empty() == second.new_warnings.is_empty() {
+    first.cost <= second.cost
+  } else {
+    first.new_warnings.is_empty()
+  }
+}
+
 // Returns those who could take the lesson with no new warning first, and each group cheapest first.
 pub fn quote_extra(roster: Roster, extra: Lesson) -> List<Quote> {
+  claim fails == not roster.pools.has(extra.pool)
+  claim if succeeds {
+    is_permutation(
+      result,
+      roster.schedules.map(schedule => quote(schedule, extra, roster.agreement, roster.pools)),
+    )
+  }
+
+  claim if succeeds {
+    every j in 0..result.size {
+      every i in 0..j { may_come_before(result[i], result[j]) }
+    }
+  }
+
   if not roster.pools.has(extra.pool) { fail pools.Problem.unknown_pool(extra.pool) }
 
   quotes = roster.schedules.map(schedule => quote(schedule, extra, roster.agreement, roster.pools))
@@ -27,10 +49,17 @@ pub fn quote_extra(roster: Roster, extra: Lesson) -> List<Quote> {
 
 // This compares whole statements, since a lesson near midnight can change another day's pay too.
 fn quote(schedule: Schedule, extra: Lesson, agreement: Agreement, pools: Pools) -> Quote {
-  spec had = find_warnings(schedule.bookings, agreement, pools)
-  spec would_have = find_warnings(schedule.bookings + [Booking { lesson: extra }], agreement, pools)
+  spec now = schedule.statement(agreement, pools)
+  spec with_extra = Schedule {
+    ..schedule,
+    bookings: schedule.bookings + [Booking { lesson: extra }],
+  }.statement(agreement, pools)
 
-  claim are_added(result.new_warnings, had, would_have)
+  claim result.instructor == schedule.instructor.name
+  claim now.total() + result.cost == with_extra.total()
+  claim now.days.sum(day => day.paid_minutes) + result.paid_minutes
+    == with_extra.days.sum(day => day.paid_minutes)
+  claim are_added(result.new_warnings, now.warnings, with_extra.warnings)
 
   extended = Schedule { ..schedule, bookings: schedule.bookings + [Booking { lesson: extra }] }
   before = schedule.statement(agreement, pools)

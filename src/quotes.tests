@@ -1,4 +1,4 @@
-import ./roster { Instructor }
+import ./roster { Entry, Input, Instructor }
 import ./samples { Draft, date, example_json, lesson, minutes_in_water, taught, terms, town }
 
 fn quote_for(lessons: [Lesson], extra: Lesson) -> Quote {
@@ -72,6 +72,30 @@ test "those with no new warning come first, however cheap the others are" {
   quotes = quote_extra(Roster.from_json(example_json()), lesson("16:30", pool: "School"))
   expect quotes.map(offer => "{offer.instructor} {offer.cost} {offer.new_warnings.size}")
     == ["Ana 0.00 0", "Cleo 44.00 0", "Ben 14.34 1"]
+}
+
+// Dee is the cheapest of all, but would be in the water too long, and so would Ana. Cleo needs the
+// fewest paid minutes, at the highest rate. Ben and Flo tie.
+test "each group is in order of cost, and not of minutes or of the roster" {
+  instructors = [("Ana", 30), ("Flo", 20), ("Cleo", 90), ("Dee", 10), ("Ben", 20), ("Eve", 15)].map(
+    ((name, rate)) => Instructor { name, hourly_rate: Money.units(rate * 100) }
+  )
+  lessons = [("Ana", "07:00", 120), ("Dee", "07:00", 110), ("Cleo", "06:45", 120)].map(
+    ((instructor, from, length)) => {
+      Lesson { date, start, minutes, pool } = lesson(from, length)
+      Entry { instructor, date, start, minutes, pool, canceled: none }
+    }
+  )
+  week = Roster(Input { agreement: terms(), pools: ["Lido"], instructors, lessons })
+  quotes = quote_extra(week, lesson("09:00"))
+  expect quotes.map(offer => "{offer.instructor} {offer.cost} {offer.paid_minutes}") == [
+    "Eve 30.00 120",
+    "Flo 40.00 120",
+    "Ben 40.00 120",
+    "Cleo 67.50 45",
+    "Dee 5.00 30",
+    "Ana 15.00 30",
+  ]
 }
 
 expect quote_extra(
