@@ -2,7 +2,7 @@
 import time
 import ./agreement { Agreement, Changing }
 import ./clock { Instant }
-import ./lessons { Lesson, in_order }
+import ./lessons { Lesson, in_order, is_in_order }
 import ./pools { Pools }
 
 // What paid minutes were paid for. Each minute counts under one heading.
@@ -80,9 +80,7 @@ pub fn paid_blocks(lessons: [Lesson], agreement: Agreement, pools: Pools) -> Lis
 }
 
 fn group(sorted: [Lesson], agreement: Agreement, pools: Pools) -> List<Block> {
-  proved require every j in 0..sorted.size {
-    every i in 0..j { sorted[i].starts_at() <= sorted[j].starts_at() }
-  }
+  proved require is_in_order(sorted)
 
   claim every block in result { is_only_work(block) }
   claim every lesson in sorted {

@@ -30,5 +30,9 @@ pub fn paid_lessons(bookings: [Booking], agreement: Agreement) -> List<Lesson> {
 }
 
 pub fn taught_lessons(bookings: [Booking]) -> List<Lesson> {
+  claim every lesson: Lesson {
+    result.count_of(lesson) == bookings.count_of(Booking { lesson, status: :taught })
+  }
+
   bookings.filter(booking => booking.status is :taught).map(booking => booking.lesson)
 }

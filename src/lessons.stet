@@ -17,5 +17,26 @@ pub fn Lesson.ends_at(self) -> Instant { @starts_at() + @minutes }
 // Sorts lessons by their start. Ties are settled too, so the order given never changes anyone's
 // pay.
 pub fn in_order(lessons: [Lesson]) -> List<Lesson> {
+  claim is_permutation(result, lessons) and is_in_order(result)
+
   lessons.sorted_by(lesson => (lesson.starts_at(), lesson.minutes, lesson.pool[..]))
+}
+
+pub spec fn is_in_order(lessons: [Lesson]) -> Bool {
+  every j in 0..lessons.size {
+    every i in 0..j { lessons[i].starts_at() <= lessons[j].starts_at() }
+  }
+}
+
+// The lesson that an instructor comes from to the one at `index`. That's the one that ends last
+// among those before it, or the later one in a tie. For the first lesson, it's that lesson itself.
+pub spec fn came_from(sorted: [Lesson], index: Int) -> Lesson {
+  require 0 <= index <= sorted.size and sorted.size > 0
+
+  claim any i in 0..max(index, 1) { sorted[i] == result }
+  claim every i in 0..index { sorted[i].ends_at() <= result.ends_at() }
+
+  if index <= 1 { return sorted[0] }
+  earlier = came_from(sorted, index - 1)
+  if earlier.ends_at() > sorted[index - 1].ends_at() { earlier } else { sorted[index - 1] }
 }

@@ -3,7 +3,7 @@ import time
 import ./agreement { Agreement, Changing, WaterLimits }
 import ./bookings { Booking, taught_lessons }
 import ./clock { Instant }
-import ./lessons { Lesson, in_order }
+import ./lessons { Lesson, came_from, in_order }
 import ./pools { Pools }
 
 // Lessons with no proper rest between them. `minutes` counts only the time in lessons.
@@ -23,8 +23,47 @@ pub fn Warning.date(self) -> time.Date {
   }
 }
 
+// The warning is due for going from `first` to `second`.
+spec fn is_clash(
+  warning: Warning,
+  first: Lesson,
+  second: Lesson,
+  changing: Changing,
+  pools: Pools,
+) -> Bool {
+  travel = pools.trip_minutes(first.pool, second.pool)
+  ready_at = first.ends_at() + changing.after_minutes + travel + changing.before_minutes
+  match warning {
+    :overlap(a, b) => a == first and b == second and second.starts_at() < first.ends_at()
+    :rushed_trip(a, b, minutes_short) => a == first
+      and b == second
+      and travel > 0
+      and first.ends_at() <= second.starts_at() < ready_at
+      and minutes_short == ready_at - second.starts_at()
+    :long_stretch(_) | :long_day(_, _) => false
+  }
+}
+
+spec fn is_clash_in(warning: Warning, sorted: [Lesson], changing: Changing, pools: Pools) -> Bool {
+  any i in 1..sorted.size {
+    is_clash(warning, came_from(sorted, i), sorted[i], changing, pools)
+  }
+}
+
 // Returns the warnings by date. A canceled lesson causes none, even if it's paid.
 pub fn find_warnings(bookings: [Booking], agreement: Agreement, pools: Pools) -> List<Warning> {
+  spec taught = in_order(taught_lessons(bookings))
+
+  claim every j in 0..result.size {
+    every i in 0..j { result[i].date() <= result[j].date() }
+  }
+
+  claim every warning: Warning {
+    if warning is :overlap(_, _) | :rushed_trip(_, _, _) {
+      result.has(warning) == is_clash_in(warning, taught, agreement.changing, pools)
+    }
+  }
+
   sorted = in_order(taught_lessons(bookings))
   warnings = clashes(sorted, agreement.changing, pools) + water_warnings(sorted, agreement.water)
   warnings.sorted_by(warning => warning.date())
@@ -32,9 +71,21 @@ pub fn find_warnings(bookings: [Booking], agreement: Agreement, pools: Pools) ->
 
 // Compares each lesson with the one that ends last among those before it.
 fn clashes(sorted: [Lesson], changing: Changing, pools: Pools) -> List<Warning> {
+  claim every warning: Warning {
+    result.has(warning) == is_clash_in(warning, sorted, changing, pools)
+  }
+
   var latest = sorted.first() else return []
   var warnings = List<Warning>()
-  for lesson in sorted[1..] {
+  for index in 1..sorted.size {
+    invariant latest == came_from(sorted, index)
+    invariant every warning: Warning {
+      warnings.has(warning) == any i in 1..index {
+        is_clash(warning, came_from(sorted, i), sorted[i], changing, pools)
+      }
+    }
+
+    lesson = sorted[index]
     if clash(latest, lesson, changing, pools) is some(warning) { warnings.push(warning) }
     if lesson.ends_at() >= latest.ends_at() { latest = lesson }
   }
@@ -43,6 +94,10 @@ fn clashes(sorted: [Lesson], changing: Changing, pools: Pools) -> List<Warning> 
 }
 
 fn clash(first: Lesson, second: Lesson, changing: Changing, pools: Pools) -> Warning? {
+  claim every warning: Warning {
+    (result == warning) == is_clash(warning, first, second, changing, pools)
+  }
+
   between = second.starts_at() - first.ends_at()
   if between < 0 { return :overlap(first, second) }
 
@@ -53,6 +108,8 @@ fn clash(first: Lesson, second: Lesson, changing: Changing, pools: Pools) -> War
 }
 
 fn water_warnings(sorted: [Lesson], limits: WaterLimits) -> List<Warning> {
+  claim every warning in result { warning is :long_stretch(_) | :long_day(_, _) }
+
   var warnings = List<Warning>()
   for stretch in stretches(sorted, limits) {
     if stretch.minutes > limits.max_stretch_minutes { warnings.push(:long_stretch(stretch)) }

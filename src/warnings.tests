@@ -44,6 +44,41 @@ test "a trip needs time to change, travel and change again" {
   expect warnings_of([first, lesson("08:10", pool: "School")]).is_empty()
 }
 
+test "a trip is timed in the direction that it's made" {
+  // It takes 20 minutes from the Annex to the School, and 35 back.
+  expect warnings_of([lesson("07:00", pool: "Annex"), lesson("08:10", pool: "School")]).is_empty()
+
+  first = lesson("07:00", pool: "School")
+  second = lesson("08:24", pool: "Annex")
+  expect warnings_of([first, second]) == [:rushed_trip(first, second, 1)]
+  expect warnings_of([first, lesson("08:25", pool: "Annex")]).is_empty()
+}
+
+test "a trip starts from the lesson that ends last" {
+  long = lesson("07:00", 120)
+  inside = lesson("07:30", pool: "School")
+  next = lesson("09:15", pool: "School")
+  expect warnings_of([long, inside, next]) == [:overlap(long, inside), :rushed_trip(long, next, 25)]
+}
+
+test "warnings are in date order, whatever their kind" {
+  lessons = [
+    lesson("07:00", 250),
+    lesson("07:00", 121, day: 12),
+    lesson("07:00", day: 13),
+    lesson("07:15", day: 13),
+  ]
+  warnings = warnings_of(lessons)
+  expect warnings is [:long_stretch(_), :long_day(_, _), :long_stretch(_), :overlap(_, _)]
+  expect warnings.map(warning => warning.date().day) == [11, 11, 12, 13]
+}
+
+test "a clash across midnight has the later date, and a stretch has the earlier one" {
+  warnings = warnings_of([lesson("23:00", 120), lesson("00:30", 60, day: 12)])
+  expect warnings is [:long_stretch(_), :overlap(_, _)]
+  expect warnings.map(warning => warning.date().day) == [11, 12]
+}
+
 test "lessons on one site can be back to back" {
   expect warnings_of([lesson("07:00"), lesson("07:30", pool: each("Lido", "Annex"))]).is_empty()
 }
