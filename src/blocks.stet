@@ -2,7 +2,8 @@
 import time
 import ./agreement { Agreement, Changing }
 import ./clock { Instant }
-import ./lessons { Lesson, in_order, is_in_order }
+import ./lessons { Lesson, came_from, in_order, is_in_order }
+import ./owed { Duty, duties_of, is_on_duty }
 import ./pools { Pools }
 
 // What paid minutes were paid for. Each minute counts under one heading.
@@ -40,6 +41,17 @@ spec fn is_only_work(block: Block) -> Bool {
   block.start < block.work_end == block.paid_end and adds_up(block)
 }
 
+pub spec fn covers(block: Block, duty: Duty) -> Bool {
+  block.start <= duty.start and duty.end <= block.work_end
+}
+
+// The block's work starts and ends with a duty, and has only duties and short gaps in it.
+pub spec fn is_made_of(block: Block, duties: [Duty], agreement: Agreement) -> Bool {
+  (any duty in duties { duty.start == block.start })
+    and (any duty in duties { duty.end == block.work_end })
+    and every minute in block.start..block.work_end { is_on_duty(duties, agreement, minute) }
+}
+
 // Returns the blocks in order. Every lesson has to be at one of the pools.
 pub fn paid_blocks(lessons: [Lesson], agreement: Agreement, pools: Pools) -> List<Block> {
   claim every block in result {
@@ -67,6 +79,16 @@ pub fn paid_blocks(lessons: [Lesson], agreement: Agreement, pools: Pools) -> Lis
       or (i + 1 < result.size and result[i].paid_end == result[i + 1].start)
   }
 
+  spec duties = duties_of(in_order(lessons), agreement, pools)
+
+  // Travel is paid.
+  claim every duty in duties {
+    any block in result { covers(block, duty) }
+  }
+
+  // Up to the end of its work, a block pays for nothing that isn't owed.
+  claim every block in result { is_made_of(block, duties, agreement) }
+
   var blocks = group(in_order(lessons), agreement, pools)
   spec work = blocks
   for index in 0..blocks.size {
@@ -93,6 +115,14 @@ fn group(sorted: [Lesson], agreement: Agreement, pools: Pools) -> List<Block> {
     }
   }
 
+  spec duties = duties_of(sorted, agreement, pools)
+
+  claim every duty in duties {
+    any block in result { covers(block, duty) }
+  }
+
+  claim every block in result { is_made_of(block, duties, agreement) }
+
   first = sorted.first() else return []
   changing = agreement.changing
   var blocks = List<Block>(), block = Block.open(first, changing, 0)
@@ -106,9 +136,23 @@ fn group(sorted: [Lesson], agreement: Agreement, pools: Pools) -> List<Block> {
     }
 
     invariant block.start <= sorted[index - 1].starts_at() - changing.before_minutes
+    invariant latest == came_from(sorted, index)
+    invariant block.work_end == latest.ends_at() + changing.after_minutes
+    invariant block.start <= latest.ends_at()
+    invariant every duty in duties[..index] {
+      covers(block, duty) or any closed in blocks { covers(closed, duty) }
+    }
+
+    invariant is_made_of(block, duties, agreement)
+    invariant every closed in blocks { is_made_of(closed, duties, agreement) }
 
     lesson = sorted[index]
     travel = paid_travel(latest, lesson, pools)
+    prove duties[index].start == min(
+      max(work_start(lesson, changing, travel), latest.ends_at()),
+      lesson.starts_at() - changing.before_minutes,
+    )
+    prove duties[index].end == lesson.ends_at() + changing.after_minutes
     if agreement.pays_gap(work_start(lesson, changing, travel) - block.work_end) {
       block.add(lesson, changing, travel)
     } else {

@@ -3,7 +3,8 @@ import ./agreement { Agreement, Price }
 import ./blocks { Block, paid_blocks }
 import ./bookings { Booking, owed_lessons }
 import ./clock { Instant }
-import ./lessons { Lesson }
+import ./lessons { Lesson, came_from, in_order }
+import ./owed { duties_of }
 import ./pay { paid_days }
 import ./pools { Pools }
 
@@ -67,6 +68,38 @@ pub proof fn every_call_is_paid_the_minimum(
     if block.start <= minute < block.start + agreement.minimum_call_minutes {
       is_paid(blocks, minute)
     }
+  }
+}
+
+// Between two lessons in a row on one date, the whole trip is paid, or all the time that there is.
+pub proof fn travel_is_paid(
+  lessons: [Lesson],
+  agreement: Agreement,
+  pools: Pools,
+  from: Lesson,
+  to: Lesson,
+  minute: Instant,
+) {
+  require lessons.has(from), lessons.has(to), from.date == to.date
+  require every other in lessons {
+    other == from
+      or other == to
+      or other.ends_at() < from.ends_at()
+      or other.starts_at() > to.starts_at()
+  }
+
+  require from.ends_at() <= minute < to.starts_at()
+  require to.starts_at() - minute
+    <= pools.trip_minutes(from.pool, to.pool) + agreement.changing.before_minutes
+
+  claim if paid_blocks(lessons, agreement, pools) returns blocks { is_paid(blocks, minute) }
+
+  sorted = in_order(lessons)
+  if sorted.find_where(lesson => lesson == to) is some(index) {
+    prove any i in 0..index { sorted[i] == from }
+    prove came_from(sorted, index) == from
+    duty = duties_of(sorted, agreement, pools)[index]
+    prove duty.start <= minute < duty.end
   }
 }
 
