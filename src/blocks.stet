@@ -52,6 +52,10 @@ pub spec fn is_made_of(block: Block, duties: [Duty], agreement: Agreement) -> Bo
     and every minute in block.start..block.work_end { is_on_duty(duties, agreement, minute) }
 }
 
+pub spec fn minimum_end(block: Block, agreement: Agreement) -> Int {
+  max(block.work_end, block.start + agreement.minimum_call_minutes)
+}
+
 // Returns the blocks in order. Every lesson has to be at one of the pools.
 pub fn paid_blocks(lessons: [Lesson], agreement: Agreement, pools: Pools) -> List<Block> {
   claim every block in result {
@@ -88,6 +92,21 @@ pub fn paid_blocks(lessons: [Lesson], agreement: Agreement, pools: Pools) -> Lis
 
   // Up to the end of its work, a block pays for nothing that isn't owed.
   claim every block in result { is_made_of(block, duties, agreement) }
+
+  // Work is only split where the gap is too long to be paid as part of it.
+  claim every j in 0..result.size {
+    every i in 0..j {
+      result[j].start - result[i].work_end > agreement.paid_gap_minutes
+    }
+  }
+
+  // After its work, a block pays for no more than the minimum call, and a short gap after that.
+  claim every i in 0..result.size {
+    result[i].paid_end <= minimum_end(result[i], agreement)
+      or (i + 1 < result.size
+        and result[i].paid_end == result[i + 1].start
+        and result[i].paid_end - minimum_end(result[i], agreement) <= agreement.paid_gap_minutes)
+  }
 
   var blocks = group(in_order(lessons), agreement, pools)
   spec work = blocks

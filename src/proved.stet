@@ -1,16 +1,18 @@
 // The pay rules that span several blocks or calls, stated as an instructor would check them.
 import ./agreement { Agreement, Price }
-import ./blocks { Block, paid_blocks }
+import ./blocks { Block, covers, is_made_of, minimum_end, paid_blocks }
 import ./bookings { Booking, owed_lessons }
 import ./clock { Instant }
 import ./lessons { Lesson, came_from, in_order }
-import ./owed { duties_of }
+import ./owed { Duty, bridges, duties_of, is_call, is_owed, owed_until }
 import ./pay { paid_days }
 import ./pools { Pools }
 
-spec fn pays(block: Block, minute: Instant) -> Bool { block.start <= minute < block.paid_end }
+part proofs/minutes
 
-spec fn is_paid(blocks: [Block], minute: Instant) -> Bool {
+spec fn pays(block: Block, minute: Int) -> Bool { block.start <= minute < block.paid_end }
+
+spec fn is_paid(blocks: [Block], minute: Int) -> Bool {
   any block in blocks { pays(block, minute) }
 }
 
@@ -41,7 +43,7 @@ pub proof fn a_short_gap_is_paid(
   if is_paid(blocks, before) and is_paid(blocks, after) { paid_or_in_a_break(blocks, minute) }
 }
 
-proof fn paid_or_in_a_break(blocks: [Block], minute: Instant) {
+proof fn paid_or_in_a_break(blocks: [Block], minute: Int) {
   require any block in blocks { block.start <= minute }
   require any block in blocks { minute < block.paid_end }
   require every block in blocks { block.start < block.paid_end }
@@ -100,6 +102,25 @@ pub proof fn travel_is_paid(
     prove came_from(sorted, index) == from
     duty = duties_of(sorted, agreement, pools)[index]
     prove duty.start <= minute < duty.end
+  }
+}
+
+// Nothing more is paid than is owed, and nothing less.
+pub proof fn just_what_is_owed_is_paid(
+  lessons: [Lesson],
+  agreement: Agreement,
+  pools: Pools,
+  minute: Instant,
+) {
+  spec duties = duties_of(in_order(lessons), agreement, pools)
+
+  claim if paid_blocks(lessons, agreement, pools) returns blocks {
+    is_paid(blocks, minute) == is_owed(duties, agreement, minute)
+  }
+
+  if paid_blocks(lessons, agreement, pools) returns blocks {
+    paid_is_owed(blocks, duties, agreement, minute)
+    owed_is_paid(blocks, duties, agreement, minute)
   }
 }
 

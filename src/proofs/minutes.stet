@@ -1,0 +1,121 @@
+// Why the minutes in the blocks are just the ones that are owed.
+part of proved
+
+// What `paid_blocks` claims of its result.
+spec fn are_blocks_for(blocks: [Block], duties: [Duty], agreement: Agreement) -> Bool {
+  gap = agreement.paid_gap_minutes
+  (every duty in duties {
+    duty.start < duty.end and any block in blocks { covers(block, duty) }
+  })
+    and (every block in blocks {
+      block.start < block.work_end <= block.paid_end and is_made_of(block, duties, agreement)
+    })
+    and (every j in 0..blocks.size {
+      every i in 0..j {
+        blocks[i].paid_end <= blocks[j].start and blocks[j].start - blocks[i].work_end > gap
+      }
+    })
+    and (every i in 1..blocks.size {
+      blocks[i].start == blocks[i - 1].paid_end or blocks[i].start - blocks[i - 1].paid_end > gap
+    })
+    and every i in 0..blocks.size {
+      blocks[i].paid_end == minimum_end(blocks[i], agreement)
+        or (i + 1 < blocks.size
+          and blocks[i].paid_end == blocks[i + 1].start
+          and blocks[i].paid_end - minimum_end(blocks[i], agreement) <= gap)
+    }
+}
+
+proof fn calls_start_blocks(
+  blocks: [Block],
+  duties: [Duty],
+  agreement: Agreement,
+  duty: Duty,
+  at: Int,
+) {
+  require are_blocks_for(blocks, duties, agreement)
+  require 0 <= at < blocks.size,
+    duties.has(duty),
+    blocks[at].start <= duty.start < blocks[at].work_end
+
+  claim is_call(duty, duties, agreement) == (duty.start == blocks[at].start)
+
+  if duty.start > blocks[at].start { prove owed.is_on_duty(duties, agreement, duty.start - 1) }
+}
+
+proof fn paid_is_owed(blocks: [Block], duties: [Duty], agreement: Agreement, minute: Instant) {
+  require are_blocks_for(blocks, duties, agreement)
+
+  claim if is_paid(blocks, minute) { is_owed(duties, agreement, minute) }
+
+  if blocks.find_where(block => pays(block, minute)) is some(at) {
+    block = blocks[at]
+    if minute < block.work_end {
+      prove owed.is_on_duty(duties, agreement, minute)
+    } else if duties.first_where(duty => duty.start == block.start) is some(first) {
+      calls_start_blocks(blocks, duties, agreement, first, at)
+      if minute < minimum_end(block, agreement) {
+        prove bridges(first, first, duties, agreement, minute)
+      } else if duties.first_where(duty => duty.start == block.paid_end) is some(next) {
+        if duties.first_where(duty => duty.end == block.work_end) is some(last) {
+          prove bridges(first, next, duties, agreement, minute)
+            or bridges(last, next, duties, agreement, minute)
+        }
+      }
+    }
+  }
+}
+
+proof fn owed_is_paid(blocks: [Block], duties: [Duty], agreement: Agreement, minute: Instant) {
+  require are_blocks_for(blocks, duties, agreement)
+
+  claim if is_owed(duties, agreement, minute) { is_paid(blocks, minute) }
+
+  prove every first in duties {
+    every second in duties {
+      if bridges(first, second, duties, agreement, minute) { is_paid(blocks, minute) }
+    }
+  } by {
+    duty_is_paid(blocks, duties, agreement, first, minute)
+    duty_is_paid(blocks, duties, agreement, second, minute)
+    before = owed_until(first, duties, agreement) - 1
+    if before < minute < second.start {
+      duty_is_paid(blocks, duties, agreement, first, before)
+      duty_is_paid(blocks, duties, agreement, second, second.start)
+      paid_or_in_a_break(blocks, minute)
+    }
+  }
+}
+
+proof fn duty_is_paid(
+  blocks: [Block],
+  duties: [Duty],
+  agreement: Agreement,
+  duty: Duty,
+  minute: Int,
+) {
+  require are_blocks_for(blocks, duties, agreement), duties.has(duty)
+
+  claim if duty.start <= minute < owed_until(duty, duties, agreement) { is_paid(blocks, minute) }
+
+  if blocks.find_where(block => covers(block, duty)) is some(at) {
+    calls_start_blocks(blocks, duties, agreement, duty, at)
+    minimum_is_paid(blocks, agreement, at, minute)
+  }
+}
+
+proof fn minimum_is_paid(blocks: [Block], agreement: Agreement, at: Int, minute: Int) {
+  require 0 <= at < blocks.size
+  require every block in blocks { block.start < block.paid_end }
+  require every i in 0..blocks.size {
+    blocks[i].paid_end >= blocks[i].start + agreement.minimum_call_minutes
+      or (i + 1 < blocks.size and blocks[i].paid_end == blocks[i + 1].start)
+  }
+
+  decreases blocks.size - at
+  claim if blocks[at].start <= minute < blocks[at].start + agreement.minimum_call_minutes {
+    is_paid(blocks, minute)
+  }
+
+  if at + 1 < blocks.size { minimum_is_paid(blocks, agreement, at + 1, minute) }
+}
