@@ -108,15 +108,26 @@ pub fn paid_blocks(lessons: [Lesson], agreement: Agreement, pools: Pools) -> Lis
         and result[i].paid_end - minimum_end(result[i], agreement) <= agreement.paid_gap_minutes)
   }
 
+  // Each lesson is listed in one block, which has the date of its first.
+  claim result.flat_map(block => block.lessons) == in_order(lessons)
+  claim every block in result { block.lessons.first()?.date == block.date }
+  claim every j in 0..result.size {
+    every i in 0..j { result[i].date <= result[j].date }
+  }
+
   var blocks = group(in_order(lessons), agreement, pools)
   spec work = blocks
   for index in 0..blocks.size {
     invariant every i in index..blocks.size { identical(blocks[i], work[i]) }
+    invariant every i in 0..blocks.size {
+      blocks[i].date == work[i].date and blocks[i].lessons == work[i].lessons
+    }
 
     next_start = blocks.get(index + 1)?.start
     blocks[index].top_up(next_start, agreement)
   }
 
+  proof flat_map_same(blocks, block => block.lessons, work, block => block.lessons)
   blocks
 }
 
@@ -142,6 +153,12 @@ fn group(sorted: [Lesson], agreement: Agreement, pools: Pools) -> List<Block> {
 
   claim every block in result { is_made_of(block, duties, agreement) }
 
+  claim result.flat_map(block => block.lessons) == sorted
+  claim every block in result { block.lessons.first()?.date == block.date }
+  claim every j in 0..result.size {
+    every i in 0..j { result[i].date <= result[j].date }
+  }
+
   first = sorted.first() else return []
   changing = agreement.changing
   var blocks = List<Block>(), block = Block.open(first, changing, 0)
@@ -162,6 +179,9 @@ fn group(sorted: [Lesson], agreement: Agreement, pools: Pools) -> List<Block> {
       covers(block, duty) or any closed in blocks { covers(closed, duty) }
     }
 
+    invariant blocks.flat_map(closed => closed.lessons) + block.lessons == sorted[..index]
+    invariant block.date <= sorted[index - 1].date
+    invariant every closed in blocks { closed.date <= block.date }
     invariant is_made_of(block, duties, agreement)
     invariant every closed in blocks { is_made_of(closed, duties, agreement) }
 

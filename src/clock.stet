@@ -36,6 +36,19 @@ pub fn instant(date: time.Date, at: ClockTime) -> Instant {
   date.day_number() * minutes_per_day + at.since_midnight
 }
 
+pub proof fn instants_follow_the_calendar(
+  a: time.Date,
+  a_time: ClockTime,
+  b: time.Date,
+  b_time: ClockTime,
+) {
+  claim (instant(a, a_time) < instant(b, b_time))
+    == (a < b or (a == b and a_time.since_midnight < b_time.since_midnight))
+
+  time.epoch_day_is_monotonic(a, b)
+  time.epoch_day_is_monotonic(b, a)
+}
+
 // Returns what the clock shows at an instant.
 pub fn time_at(at: Instant) -> ClockTime {
   ClockTime { since_midnight: at.floor_mod(minutes_per_day) }

@@ -3,6 +3,7 @@ import time
 import ./agreement { Agreement, Money, Price, SplitDay }
 import ./blocks { Block, paid_blocks }
 import ./bookings { Booking, paid_lessons }
+import ./dates
 import ./pools { Pools }
 
 pub data Day {
@@ -16,6 +17,15 @@ pub data Day {
 
 pub fn Day.total(self) -> Money { @wages + @premiums }
 
+// The wages are for the blocks' minutes, to the nearest cent, and the premiums for their breaks.
+pub spec fn is_priced(day: Day, hourly_rate: Price, split_day: SplitDay) -> Bool {
+  day.blocks.size > 0
+    and day.paid_minutes == day.blocks.sum(block => block.paid_end - block.start)
+    and -30 < day.wages.units * 60 - hourly_rate.units * day.paid_minutes <= 30
+    and day.premium_count == premiums_owed(day.blocks, split_day)
+    and day.premiums.units == split_day.premium.units * day.premium_count
+}
+
 // Returns the days on which a block starts, in order. Every lesson has to be at one of the pools.
 pub fn paid_days(
   bookings: [Booking],
@@ -23,19 +33,33 @@ pub fn paid_days(
   agreement: Agreement,
   pools: Pools,
 ) -> List<Day> {
+  // Each block is in one day, and each date has one day.
+  claim result.flat_map(day => day.blocks)
+    == paid_blocks(paid_lessons(bookings, agreement), agreement, pools)
+  claim every day in result {
+    every block in day.blocks { block.date == day.date }
+  }
+
+  claim every j in 0..result.size {
+    every i in 0..j { result[i].date < result[j].date }
+  }
+
+  claim every day in result { is_priced(day, hourly_rate, agreement.split_day) }
+
   blocks = paid_blocks(paid_lessons(bookings, agreement), agreement, pools)
-  blocks.chunks_by(block => block.date).map(day => price_day(day, hourly_rate, agreement.split_day))
+  runs = blocks.chunks_by(block => block.date)
+  days = runs.map(run => price_day(run, hourly_rate, agreement.split_day))
+  proof dates.runs_are_whole_days(blocks, block => block.date)
+  proof flat_map_same(days, day => day.blocks, runs, run => run)
+  days
 }
 
 fn price_day(blocks: [Block], hourly_rate: Price, split_day: SplitDay) -> Day {
   require not blocks.is_empty()
   require every block in blocks { block.start <= block.paid_end }
 
-  claim result.blocks == blocks
-  claim result.paid_minutes == blocks.sum(block => block.paid_end - block.start)
-  claim -30 < result.wages.units * 60 - hourly_rate.units * result.paid_minutes <= 30
-  claim result.premium_count == premiums_owed(blocks, split_day)
-  claim result.premiums.units == split_day.premium.units * result.premium_count
+  claim result.blocks == blocks and result.date == blocks[0].date
+  claim is_priced(result, hourly_rate, split_day)
 
   paid_minutes = blocks.sum(block => block.paid_end - block.start)
   premium_count = count_premiums(blocks, split_day)
