@@ -82,7 +82,7 @@ spec fn long_breaks_in(blocks: [Block], longest_short: Int) -> Int {
   range_list(1, blocks.size).count(i => blocks[i].start > blocks[i - 1].paid_end + longest_short)
 }
 
-spec fn premiums_owed(blocks: [Block], split_day: SplitDay) -> Int {
+pub spec fn premiums_owed(blocks: [Block], split_day: SplitDay) -> Int {
   earned = long_breaks_in(blocks, split_day.break_over_minutes)
   min(earned, split_day.max_per_day else earned)
 }

@@ -1,14 +1,15 @@
 // The pay rules that span several blocks or calls, stated as an instructor would check them.
-import ./agreement { Agreement, Price }
+import ./agreement { Agreement, Price, SplitDay }
 import ./blocks { Block, covers, is_made_of, minimum_end, paid_blocks }
-import ./bookings { Booking, owed_lessons }
+import ./bookings { Booking, owed_lessons, paid_lessons }
 import ./clock { Instant }
 import ./lessons { Lesson, came_from, in_order }
 import ./owed { Duty, bridges, duties_of, is_call, is_owed, owed_until }
-import ./pay { paid_days }
+import ./pay { Day, is_priced, paid_days, premiums_owed }
 import ./pools { Pools }
+import ./roster { Schedule }
 
-part proofs/minutes
+part proofs/minutes, proofs/totals
 
 spec fn pays(block: Block, minute: Int) -> Bool { block.start <= minute < block.paid_end }
 
@@ -121,6 +122,77 @@ pub proof fn just_what_is_owed_is_paid(
   if paid_blocks(lessons, agreement, pools) returns blocks {
     paid_is_owed(blocks, duties, agreement, minute)
     owed_is_paid(blocks, duties, agreement, minute)
+  }
+}
+
+// Over all of a statement's days, a minute is paid once if it's owed, and otherwise not at all.
+pub proof fn a_statement_pays_each_owed_minute_once(
+  schedule: Schedule,
+  agreement: Agreement,
+  pools: Pools,
+  minute: Instant,
+) {
+  spec lessons = paid_lessons(schedule.bookings, agreement)
+  spec duties = duties_of(in_order(lessons), agreement, pools)
+
+  claim if schedule.statement(agreement, pools) returns statement {
+    statement.days.flat_map(day => day.blocks).count(block => pays(block, minute))
+      == Int(is_owed(duties, agreement, minute))
+  }
+
+  if schedule.statement(agreement, pools) returns statement {
+    no_minute_is_paid_twice(lessons, agreement, pools, minute)
+    just_what_is_owed_is_paid(lessons, agreement, pools, minute)
+  }
+}
+
+// Count the minutes that are owed, in a period that has them all. The statement's total is those
+// minutes at the hourly rate, to within half a cent a day, and a premium for each long break.
+pub proof fn a_statement_totals_what_is_owed(
+  schedule: Schedule,
+  agreement: Agreement,
+  pools: Pools,
+  from: Instant,
+  to: Instant,
+) {
+  spec lessons = paid_lessons(schedule.bookings, agreement)
+  spec duties = duties_of(in_order(lessons), agreement, pools)
+
+  require every minute: Instant {
+    from <= minute < to or not is_owed(duties, agreement, minute)
+  }
+
+  spec minutes = range_list(from, to).count(minute => is_owed(duties, agreement, minute))
+  spec split_day = agreement.split_day
+
+  claim if schedule.statement(agreement, pools) returns statement
+      and statement.total() returns total {
+    days = statement.days
+    premiums = split_day.premium.units * days.sum(day => premiums_owed(day.blocks, split_day))
+    rounding = (total.units - premiums) * 60 - schedule.instructor.hourly_rate.units * minutes
+    days.sum(day => day.paid_minutes) == minutes and -29 * days.size <= rounding <= 30 * days.size
+  }
+
+  if schedule.statement(agreement, pools) returns statement {
+    days_add_up(statement.days, schedule.instructor.hourly_rate, split_day)
+    if paid_blocks(lessons, agreement, pools) returns blocks {
+      prove every minute: Instant {
+        is_paid(blocks, minute) == is_owed(duties, agreement, minute)
+      } by {
+        just_what_is_owed_is_paid(lessons, agreement, pools, minute)
+      }
+
+      prove every block in blocks { from <= block.start and block.paid_end <= to } by {
+        prove is_paid(blocks, block.start) and is_paid(blocks, block.paid_end - 1)
+      }
+
+      lengths_count_the_minutes(blocks, from, to)
+      count_same(
+        range_list(from, to),
+        minute => is_paid(blocks, minute),
+        minute => is_owed(duties, agreement, minute),
+      )
+    }
   }
 }
 

@@ -66,7 +66,11 @@ pub data Statement {
   warnings: List<Warning>,
 }
 
-pub fn Statement.total(self) -> Money { @days.sum(day => day.total()) }
+pub fn Statement.total(self) -> Money {
+  claim result.units == @days.sum(day => day.wages.units) + @days.sum(day => day.premiums.units)
+
+  @days.sum(day => day.total())
+}
 
 // An unknown field is refused, since a misspelled "canceled" would otherwise be paid as taught.
 pub fn Roster.from_json(source: [u8]) -> Roster { Roster(json.decode_strict<Input>(source)) }
@@ -151,10 +155,18 @@ fn Entry.booking(self) -> Booking {
 
 // Returns one statement for each instructor, in the order that they were listed.
 pub fn Roster.statements(self) -> List<Statement> {
+  claim result.size == @schedules.size
+  claim every i in 0..result.size { result[i] == @schedules[i].statement(@agreement, @pools) }
+
   @schedules.map(schedule => schedule.statement(@agreement, @pools))
 }
 
 pub fn Schedule.statement(self, agreement: Agreement, pools: Pools) -> Statement {
+  claim result.instructor == @instructor
+  claim result.days == paid_days(@bookings, @instructor.hourly_rate, agreement, pools)
+  claim result.warnings == find_warnings(@bookings, agreement, pools)
+  claim is_permutation(result.cancellations, @bookings.filter(booking => booking.status != :taught))
+
   Statement {
     instructor: @instructor,
     days: paid_days(@bookings, @instructor.hourly_rate, agreement, pools),

@@ -1,0 +1,42 @@
+// Why a statement's days add up to the pay for the minutes in its blocks.
+part of proved
+
+proof fn days_add_up(days: [Day], hourly_rate: Price, split_day: SplitDay) {
+  require every day in days { is_priced(day, hourly_rate, split_day) }
+
+  spec minutes = days.sum(day => day.paid_minutes)
+
+  claim minutes == days.flat_map(day => day.blocks).sum(block => block.paid_end - block.start)
+  claim -29 * days.size
+    <= days.sum(day => day.wages.units) * 60 - hourly_rate.units * minutes
+    <= 30 * days.size
+  claim days.sum(day => day.premiums.units)
+    == split_day.premium.units * days.sum(day => premiums_owed(day.blocks, split_day))
+
+  if days.size > 0 { days_add_up(days[..days.size - 1], hourly_rate, split_day) }
+}
+
+proof fn lengths_count_the_minutes(blocks: [Block], from: Int, to: Int) {
+  require every block in blocks { from <= block.start < block.paid_end <= to }
+  require every j in 0..blocks.size {
+    every i in 0..j { blocks[i].paid_end <= blocks[j].start }
+  }
+
+  claim blocks.sum(block => block.paid_end - block.start)
+    == range_list(from, to).count(minute => is_paid(blocks, minute))
+
+  if blocks.last() is some(last) {
+    earlier = blocks[..blocks.size - 1]
+    lengths_count_the_minutes(earlier, from, last.start)
+    count_same(
+      range_list(from, last.start),
+      minute => is_paid(blocks, minute),
+      minute => is_paid(earlier, minute),
+    )
+    range_list_join(from, last.start, to)
+    range_list_join(last.start, last.paid_end, to)
+    prove range_list(last.start, last.paid_end).count(minute => is_paid(blocks, minute))
+      == last.paid_end - last.start
+    prove range_list(last.paid_end, to).count(minute => is_paid(blocks, minute)) == 0
+  }
+}
