@@ -32,11 +32,32 @@ Extra is cli.Cli {
 type Failure = unreadable(Text) | refused(Text) | output_lost(Text)
 
 fn load(file: cli.FileOrDash) -> Roster {
+  claim if succeeds {
+    any io.Reader.read_all(_) returned source {
+      Roster.from_json(source) returns roster and identical(result, roster)
+    }
+  }
+
   source = io.reader_or_stdin(file.path()).read_all() catch e { fail Failure.unreadable("{e}") }
   Roster.from_json(source) catch e { fail Failure.refused("{e}") }
 }
 
 fn run(command: Command) {
+  // What's printed is the library's answer for the roster that was loaded, and nothing else.
+  claim if succeeds {
+    match command {
+      :pay(file) => any load(from) returned loaded {
+        from == file
+          and io.printed() == report.statements_text(loaded.statements(), loaded.agreement).bytes
+      }
+      :quote(file, Extra { date, start, minutes, pool }) => any load(from) returned loaded {
+        from == file
+          and quote_extra(loaded, Lesson { date, start, minutes, pool }) returns offers
+          and io.printed() == report.quotes_text(offers, loaded.agreement).bytes
+      }
+    }
+  }
+
   output = match command {
     :pay(file) => {
       loaded = load(file)

@@ -140,7 +140,7 @@ pub proof fn a_statement_pays_each_owed_minute_once(
       == Int(is_owed(duties, agreement, minute))
   }
 
-  if schedule.statement(agreement, pools) returns statement {
+  if schedule.statement(agreement, pools) returns _ {
     no_minute_is_paid_twice(lessons, agreement, pools, minute)
     just_what_is_owed_is_paid(lessons, agreement, pools, minute)
   }

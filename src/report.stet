@@ -1,7 +1,7 @@
 // Words the library's answers for a supervisor.
 import printf
 import time
-import ./agreement { Agreement }
+import ./agreement { Agreement, Money }
 import ./blocks { Block }
 import ./bookings { Booking }
 import ./clock { Instant }
@@ -12,25 +12,43 @@ import ./roster { Statement }
 import ./warnings { Warning }
 
 pub fn statements_text(statements: [Statement], agreement: Agreement) -> Text {
+  // The output is each statement once, and then the sum of their totals.
+  claim result.bytes
+    == statements.flat_map(statement => statement_text(statement, agreement).bytes)
+      + "Total pay: {total_pay(statements)}\n".bytes
+
   var out = ""
-  for statement in statements {
-    instructor = statement.instructor
-    add_line(edit out, "{instructor.name}, at {instructor.hourly_rate} an hour")
-    for day in statement.days {
-      add_line(edit out, "  {day_text(day)}")
-      for block in day.blocks { add_line(edit out, "    {block_text(block)}") }
-    }
+  for statement in statements { out.add(statement_text(statement, agreement)) }
+  out.add("Total pay: {total_pay(statements)}\n")
+  out
+}
 
-    for booking in statement.cancellations {
-      add_line(edit out, "  Canceled: {cancellation_text(booking, agreement)}")
-    }
+fn total_pay(statements: [Statement]) -> Money {
+  claim result.units == statements.sum(
+    statement => statement.days.sum(day => day.wages.units)
+      + statement.days.sum(day => day.premiums.units)
+  )
 
-    add_warnings(edit out, statement.warnings, agreement)
-    add_line(edit out, "  Pay: {statement.total()}")
-    add_line(edit out, "")
+  statements.sum(statement => statement.total())
+}
+
+fn statement_text(statement: Statement, agreement: Agreement) -> Text {
+  claim result.ends_with("  Pay: {statement.total()}\n\n")
+
+  var out = ""
+  instructor = statement.instructor
+  add_line(edit out, "{instructor.name}, at {instructor.hourly_rate} an hour")
+  for day in statement.days {
+    add_line(edit out, "  {day_text(day)}")
+    for block in day.blocks { add_line(edit out, "    {block_text(block)}") }
   }
 
-  add_line(edit out, "Total pay: {statements.sum(statement => statement.total())}")
+  for booking in statement.cancellations {
+    add_line(edit out, "  Canceled: {cancellation_text(booking, agreement)}")
+  }
+
+  add_warnings(edit out, statement.warnings, agreement)
+  out.add("  Pay: {statement.total()}\n\n")
   out
 }
 

@@ -73,7 +73,13 @@ pub fn Statement.total(self) -> Money {
 }
 
 // An unknown field is refused, since a misspelled "canceled" would otherwise be paid as taught.
-pub fn Roster.from_json(source: [u8]) -> Roster { Roster(json.decode_strict<Input>(source)) }
+pub fn Roster.from_json(source: [u8]) -> Roster {
+  claim if succeeds {
+    json.decode_strict<Input>(source) returns input and identical(result, Roster(input))
+  }
+
+  Roster(json.decode_strict<Input>(source))
+}
 
 pub fn Roster.new(input: Input) -> Roster {
   claim if succeeds { result.agreement == input.agreement }
