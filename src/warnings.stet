@@ -3,8 +3,9 @@ import time
 import ./agreement { Agreement, Changing, WaterLimits }
 import ./bookings { Booking, taught_lessons }
 import ./clock { Instant }
-import ./lessons { Lesson, came_from, in_order }
+import ./lessons { Lesson, came_from, in_order, is_in_order }
 import ./pools { Pools }
+import ./water { has_no_rest, wet_minutes, wet_minutes_on }
 
 // Lessons with no proper rest between them. `minutes` counts only the time in lessons.
 pub data Stretch { date: time.Date, start: Instant, end: Instant, minutes: Int }
@@ -47,6 +48,29 @@ spec fn is_clash(
 spec fn is_clash_in(warning: Warning, sorted: [Lesson], changing: Changing, pools: Pools) -> Bool {
   any i in 1..sorted.size {
     is_clash(warning, came_from(sorted, i), sorted[i], changing, pools)
+  }
+}
+
+// The stretch runs from a lesson's start to a lesson's end with no rest, and has the right minutes.
+pub spec fn is_stretch(stretch: Stretch, lessons: [Lesson], rest: Int) -> Bool {
+  stretch.start < stretch.end
+    and (any first in lessons {
+      first.starts_at() == stretch.start and first.date == stretch.date
+    })
+    and (any last in lessons { last.ends_at() == stretch.end })
+    and has_no_rest(lessons, rest, stretch.start, stretch.end)
+    and stretch.minutes == wet_minutes(lessons, stretch.start, stretch.end)
+}
+
+spec fn is_in_a_stretch(lesson: Lesson, found: [Stretch]) -> Bool {
+  any stretch in found {
+    stretch.start <= lesson.starts_at() and lesson.ends_at() <= stretch.end
+  }
+}
+
+spec fn have_rests_between(found: [Stretch], rest: Int) -> Bool {
+  every j in 0..found.size {
+    every i in 0..j { found[j].start - found[i].end >= rest }
   }
 }
 
@@ -124,8 +148,34 @@ fn water_warnings(sorted: [Lesson], limits: WaterLimits) -> List<Warning> {
 }
 
 fn stretches(sorted: [Lesson], limits: WaterLimits) -> List<Stretch> {
+  proved require is_in_order(sorted)
+
+  claim every stretch in result { is_stretch(stretch, sorted, limits.rest_minutes) }
+  claim every lesson in sorted { is_in_a_stretch(lesson, result) }
+  claim have_rests_between(result, limits.rest_minutes)
+  claim if result.last() is some(last) {
+    result.sum(stretch => stretch.minutes) == wet_minutes(sorted, sorted[0].starts_at(), last.end)
+  }
+
   var found = List<Stretch>()
-  for lesson in sorted {
+  for index, lesson in sorted {
+    invariant (found.size == 0) == (index == 0)
+    invariant every stretch in found { is_stretch(stretch, sorted, limits.rest_minutes) }
+    invariant every done in sorted[..index] { is_in_a_stretch(done, found) }
+    invariant have_rests_between(found, limits.rest_minutes)
+    invariant if found.last() is some(last) {
+      last.start <= sorted[index - 1].starts_at()
+        and every i in 0..index { sorted[i].ends_at() <= last.end }
+    }
+
+    invariant if found.last() is some(last) {
+      found.sum(stretch => stretch.minutes) == wet_minutes(sorted, sorted[0].starts_at(), last.end)
+    }
+
+    spec reached = found.last()?.end else lesson.starts_at()
+    proof water.next_lesson_adds(sorted, index, sorted[0].starts_at(), reached)
+    proof water.next_lesson_adds(sorted, index, found.last()?.start else reached, reached)
+    prove wet_minutes(sorted, lesson.starts_at(), lesson.ends_at()) == lesson.minutes
     start = lesson.starts_at()
     end = lesson.ends_at()
     if edit found.last() is some(stretch) and start - stretch.end < limits.rest_minutes {
