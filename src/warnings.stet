@@ -3,9 +3,12 @@ import time
 import ./agreement { Agreement, Changing, WaterLimits }
 import ./bookings { Booking, taught_lessons }
 import ./clock { Instant }
+import ./dates
 import ./lessons { Lesson, came_from, in_order, is_in_order }
 import ./pools { Pools }
-import ./water { has_no_rest, wet_minutes, wet_minutes_on }
+import ./water { has_no_rest, is_unrested, is_wet, wet_minutes, wet_minutes_on }
+
+part proofs/stretches
 
 // Lessons with no proper rest between them. `minutes` counts only the time in lessons.
 pub data Stretch { date: time.Date, start: Instant, end: Instant, minutes: Int }
@@ -74,6 +77,53 @@ spec fn have_rests_between(found: [Stretch], rest: Int) -> Bool {
   }
 }
 
+// Any time with no rest in it, and too many minutes in the water, has a warning that counts them
+// all.
+spec fn warns_of_long_stretches(
+  warnings: [Warning],
+  lessons: [Lesson],
+  limits: WaterLimits,
+) -> Bool {
+  every from: Instant {
+    every to: Instant {
+      if is_too_long(lessons, limits, from, to) {
+        any warning in warnings {
+          warning is :long_stretch(stretch) and takes_in(stretch, lessons, from, to)
+        }
+      }
+    }
+  }
+}
+
+pub spec fn is_too_long(lessons: [Lesson], limits: WaterLimits, from: Int, to: Int) -> Bool {
+  has_no_rest(lessons, limits.rest_minutes, from, to)
+    and wet_minutes(lessons, from, to) > limits.max_stretch_minutes
+}
+
+pub spec fn takes_in(stretch: Stretch, lessons: [Lesson], from: Int, to: Int) -> Bool {
+  stretch.minutes >= wet_minutes(lessons, from, to) and every minute in from..to {
+    if is_wet(lessons, minute) { stretch.start <= minute < stretch.end }
+  }
+}
+
+spec fn warns_of_long_days(warnings: [Warning], lessons: [Lesson], limits: WaterLimits) -> Bool {
+  every lesson in lessons {
+    if wet_minutes_on(lessons, lesson.date) > limits.max_daily_minutes {
+      any warning in warnings { warning is :long_day(date, _) and date == lesson.date }
+    }
+  }
+}
+
+// The warning is about the water, and a limit really is passed.
+spec fn is_past_a_limit(warning: Warning, lessons: [Lesson], limits: WaterLimits) -> Bool {
+  match warning {
+    :long_stretch(stretch) => is_stretch(stretch, lessons, limits.rest_minutes)
+      and stretch.minutes > limits.max_stretch_minutes
+    :long_day(date, minutes) => minutes == wet_minutes_on(lessons, date) > limits.max_daily_minutes
+    :overlap(_, _) | :rushed_trip(_, _, _) => false
+  }
+}
+
 // Returns the warnings by date. A canceled lesson causes none, even if it's paid.
 pub fn find_warnings(bookings: [Booking], agreement: Agreement, pools: Pools) -> List<Warning> {
   spec taught = in_order(taught_lessons(bookings))
@@ -88,8 +138,18 @@ pub fn find_warnings(bookings: [Booking], agreement: Agreement, pools: Pools) ->
     }
   }
 
+  claim warns_of_long_stretches(result, taught, agreement.water)
+  claim warns_of_long_days(result, taught, agreement.water)
+  claim every warning in result {
+    if warning is :long_stretch(_) | :long_day(_, _) {
+      is_past_a_limit(warning, taught, agreement.water)
+    }
+  }
+
   sorted = in_order(taught_lessons(bookings))
-  warnings = clashes(sorted, agreement.changing, pools) + water_warnings(sorted, agreement.water)
+  warnings = clashes(sorted, agreement.changing, pools)
+    + long_stretches(sorted, agreement.water)
+    + long_days(sorted, agreement.water)
   warnings.sorted_by(warning => warning.date())
 }
 
@@ -131,20 +191,81 @@ fn clash(first: Lesson, second: Lesson, changing: Changing, pools: Pools) -> War
   if between < needed { :rushed_trip(first, second, needed - between) } else { none }
 }
 
-fn water_warnings(sorted: [Lesson], limits: WaterLimits) -> List<Warning> {
-  claim every warning in result { warning is :long_stretch(_) | :long_day(_, _) }
+fn long_stretches(sorted: [Lesson], limits: WaterLimits) -> List<Warning> {
+  proved require is_in_order(sorted)
+
+  claim every warning in result { is_past_a_limit(warning, sorted, limits) }
+  claim warns_of_long_stretches(result, sorted, limits)
 
   var warnings = List<Warning>()
-  for stretch in stretches(sorted, limits) {
+  found = stretches(sorted, limits)
+  for index, stretch in found {
+    invariant every warning in warnings { is_past_a_limit(warning, sorted, limits) }
+    invariant every done in found[..index] {
+      if done.minutes > limits.max_stretch_minutes { warnings.has(:long_stretch(done)) }
+    }
+
     if stretch.minutes > limits.max_stretch_minutes { warnings.push(:long_stretch(stretch)) }
   }
 
-  for day in sorted.chunks_by(lesson => lesson.date) {
-    minutes = stretches(day, limits).sum(stretch => stretch.minutes)
+  prove every from: Instant {
+    every to: Instant {
+      if is_too_long(sorted, limits, from, to) {
+        any stretch in found { takes_in(stretch, sorted, from, to) }
+      }
+    }
+  } by {
+    one_stretch_takes_in(found, sorted, limits.rest_minutes, from, to)
+  }
+
+  warnings
+}
+
+fn long_days(sorted: [Lesson], limits: WaterLimits) -> List<Warning> {
+  proved require is_in_order(sorted)
+
+  claim every warning in result { is_past_a_limit(warning, sorted, limits) }
+  claim warns_of_long_days(result, sorted, limits)
+
+  var warnings = List<Warning>()
+  days = sorted.chunks_by(lesson => lesson.date)
+  proof dates.runs_are_whole_days(sorted, lesson => lesson.date)
+  for index, day in days {
+    invariant every warning in warnings { is_past_a_limit(warning, sorted, limits) }
+    invariant every done in days[..index] {
+      if wet_minutes_on(sorted, done[0].date) > limits.max_daily_minutes {
+        any warning in warnings { warning is :long_day(date, _) and date == done[0].date }
+      }
+    }
+
+    proof dates.run_is_its_date(sorted, lesson => lesson.date, index)
+    prove is_in_order(day)
+    minutes = minutes_in_day(day, limits)
+    prove minutes == wet_minutes_on(sorted, day[0].date)
     if minutes > limits.max_daily_minutes { warnings.push(:long_day(day[0].date, minutes)) }
   }
 
   warnings
+}
+
+fn minutes_in_day(day: [Lesson], limits: WaterLimits) -> Int {
+  proved require is_in_order(day) and day.size > 0
+  proved require every lesson in day { lesson.date == day[0].date }
+
+  spec midnight = clock.instant(day[0].date, clock.ClockTime { since_midnight: 0 })
+
+  claim result == wet_minutes(day, midnight, midnight + 2 * clock.minutes_per_day)
+
+  found = stretches(day, limits)
+  prove found.size > 0
+  proof water.dry_ends_add_nothing(
+    day,
+    midnight,
+    day[0].starts_at(),
+    found[found.size - 1].end,
+    midnight + 2 * clock.minutes_per_day,
+  )
+  found.sum(stretch => stretch.minutes)
 }
 
 fn stretches(sorted: [Lesson], limits: WaterLimits) -> List<Stretch> {
