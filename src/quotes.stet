@@ -1,10 +1,15 @@
 // Prices one extra lesson for each instructor.
-import ./agreement { Agreement, Money }
-import ./bookings { Booking }
-import ./lessons { Lesson, Name }
+import time
+import ./agreement { Agreement, Money, WaterLimits }
+import ./bookings { Booking, taught_lessons }
+import ./clock { Instant }
+import ./lessons { Lesson, Name, in_order }
 import ./pools { Pools }
 import ./roster { Roster, Schedule, Statement }
-import ./warnings { Warning }
+import ./warnings { Warning, is_past_a_limit, is_too_long, takes_in }
+import ./water { wet_minutes, wet_minutes_on }
+
+part proofs/extra
 
 // What would change if one instructor took the lesson. The numbers can be negative, since a lesson
 // may join two blocks that each had a minimum call, or end a long break.
@@ -15,6 +20,32 @@ spec fn are_added(added: [Warning], before: [Warning], after: [Warning]) -> Bool
   every warning: Warning {
     added.count_of(warning) == max(after.count_of(warning) - before.count_of(warning), 0)
   }
+}
+
+// Nobody is offered more time in the water, past either limit, without a warning.
+spec fn warns_of_added_water(
+  warnings: [Warning],
+  before: [Lesson],
+  after: [Lesson],
+  date: time.Date,
+  limits: WaterLimits,
+) -> Bool {
+  that_day = wet_minutes_on(after, date)
+  warns_of_day = any warning in warnings {
+    warning is :long_day(on, minutes) and on == date and minutes == that_day
+  }
+
+  (warns_of_day or that_day <= max(wet_minutes_on(before, date), limits.max_daily_minutes))
+    and every from: Instant {
+      every to: Instant {
+        if is_too_long(after, limits, from, to)
+            and wet_minutes(after, from, to) > wet_minutes(before, from, to) {
+          any warning in warnings {
+            warning is :long_stretch(stretch) and takes_in(stretch, after, from, to)
+          }
+        }
+      }
+    }
 }
 
 spec fn may_come_before(first: Quote, second: Quote) -> Bool {
@@ -61,14 +92,24 @@ fn quote(schedule: Schedule, extra: Lesson, agreement: Agreement, pools: Pools) 
     == with_extra.days.sum(day => day.paid_minutes)
   claim are_added(result.new_warnings, now.warnings, with_extra.warnings)
 
+  spec teaches = in_order(taught_lessons(schedule.bookings))
+  spec would_teach = in_order(taught_lessons(schedule.bookings + [Booking { lesson: extra }]))
+
+  claim warns_of_added_water(result.new_warnings, teaches, would_teach, extra.date, agreement.water)
+
   extended = Schedule { ..schedule, bookings: schedule.bookings + [Booking { lesson: extra }] }
   before = schedule.statement(agreement, pools)
   after = extended.statement(agreement, pools)
+  new_warnings = added_warnings(before.warnings, after.warnings)
+  proof extra_is_taught(schedule.bookings, extended.bookings, extra)
+  proof added_water_is_new(
+    new_warnings, before.warnings, after.warnings, teaches, would_teach, extra, agreement.water,
+  )
   Quote {
     instructor: schedule.instructor.name,
     cost: after.total() - before.total(),
     paid_minutes: paid_minutes(after) - paid_minutes(before),
-    new_warnings: added_warnings(before.warnings, after.warnings),
+    new_warnings,
   }
 }
 

@@ -79,7 +79,7 @@ spec fn have_rests_between(found: [Stretch], rest: Int) -> Bool {
 
 // Any time with no rest in it, and too many minutes in the water, has a warning that counts them
 // all.
-spec fn warns_of_long_stretches(
+pub spec fn warns_of_long_stretches(
   warnings: [Warning],
   lessons: [Lesson],
   limits: WaterLimits,
@@ -106,7 +106,11 @@ pub spec fn takes_in(stretch: Stretch, lessons: [Lesson], from: Int, to: Int) ->
   }
 }
 
-spec fn warns_of_long_days(warnings: [Warning], lessons: [Lesson], limits: WaterLimits) -> Bool {
+pub spec fn warns_of_long_days(
+  warnings: [Warning],
+  lessons: [Lesson],
+  limits: WaterLimits,
+) -> Bool {
   every lesson in lessons {
     if wet_minutes_on(lessons, lesson.date) > limits.max_daily_minutes {
       any warning in warnings { warning is :long_day(date, _) and date == lesson.date }
@@ -115,7 +119,7 @@ spec fn warns_of_long_days(warnings: [Warning], lessons: [Lesson], limits: Water
 }
 
 // The warning is about the water, and a limit really is passed.
-spec fn is_past_a_limit(warning: Warning, lessons: [Lesson], limits: WaterLimits) -> Bool {
+pub spec fn is_past_a_limit(warning: Warning, lessons: [Lesson], limits: WaterLimits) -> Bool {
   match warning {
     :long_stretch(stretch) => is_stretch(stretch, lessons, limits.rest_minutes)
       and stretch.minutes > limits.max_stretch_minutes

@@ -71,3 +71,18 @@ pub proof fn next_lesson_adds(sorted: [Lesson], index: Int, from: Int, end: Int)
   prove wet_minutes(sorted, end, start) == 0
   prove wet_minutes(sorted, start, to) == to - start
 }
+
+pub proof fn more_lessons_add_minutes(before: [Lesson], after: [Lesson], from: Int, to: Int) {
+  require every lesson in before { after.has(lesson) }
+
+  decreases to - from
+  claim wet_minutes(after, from, to) >= wet_minutes(before, from, to)
+  claim (wet_minutes(after, from, to) > wet_minutes(before, from, to))
+    == any minute in from..to { is_wet(after, minute) and not is_wet(before, minute) }
+
+  if from < to {
+    more_lessons_add_minutes(before, after, from, to - 1)
+    wet_minutes_add_up(before, from, to - 1, to)
+    wet_minutes_add_up(after, from, to - 1, to)
+  }
+}
