@@ -50,3 +50,25 @@ pub spec fn came_from(sorted: [Lesson], index: Int) -> Lesson {
   earlier = came_from(sorted, index - 1)
   if earlier.ends_at() > sorted[index - 1].ends_at() { earlier } else { sorted[index - 1] }
 }
+
+// A lesson is only tied with a copy of itself.
+spec fn is_before(a: Lesson, b: Lesson) -> Bool {
+  (a.starts_at(), a.minutes, a.pool[..]) < (b.starts_at(), b.minutes, b.pool[..])
+}
+
+// Everything that's worked out from lessons starts from `in_order`.
+pub proof fn the_order_given_is_ignored(some_order: [Lesson], another: [Lesson]) {
+  require is_permutation(some_order, another)
+
+  claim if in_order(some_order) returns a and in_order(another) returns b { a == b }
+
+  if in_order(some_order) returns a and in_order(another) returns b {
+    prove is_permutation(a, b)
+    prove every i in 1..b.size { is_before(b[i - 1], b[i]) or identical(b[i - 1], b[i]) } by {
+      clock.instants_follow_the_calendar(b[i - 1].date, b[i - 1].start, b[i].date, b[i].start)
+      clock.instants_follow_the_calendar(b[i].date, b[i].start, b[i - 1].date, b[i - 1].start)
+    }
+
+    permutation_sorted(a, b, (x, y) => is_before(x, y))
+  }
+}

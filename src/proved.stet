@@ -7,7 +7,7 @@ import ./lessons { Lesson, came_from, in_order }
 import ./owed { Duty, bridges, duties_of, is_call, is_owed, owed_until }
 import ./pay { Day, is_priced, paid_days, premiums_owed }
 import ./pools { Pools }
-import ./roster { Schedule }
+import ./roster { Entry, Input, Roster, Schedule }
 
 part proofs/minutes, proofs/totals
 
@@ -193,6 +193,64 @@ pub proof fn a_statement_totals_what_is_owed(
         minute => is_owed(duties, agreement, minute),
       )
     }
+  }
+}
+
+// From the roster as the supervisor wrote it, to its instructor's statement.
+pub proof fn only_enough_notice_takes_away_a_lessons_pay(
+  input: Input,
+  entry: Entry,
+  minute: Instant,
+) {
+  require input.lessons.has(entry)
+  require entry.canceled is not some(canceled)
+    or canceled.notice_minutes < input.agreement.required_notice_minutes
+  require 0 <= minute - clock.instant(entry.date, entry.start) < entry.minutes
+
+  claim if Roster(input) returns week and week.statements() returns statements {
+    any statement in statements {
+      statement.instructor.name == entry.instructor
+        and is_paid(statement.days.flat_map(day => day.blocks), minute)
+    }
+  }
+
+  if Roster(input) returns week and week.statements() returns statements {
+    prove any instructor in input.instructors { instructor.name == entry.instructor }
+    if input.instructors.find_where(instructor => instructor.name == entry.instructor) is some(at) {
+      schedule = week.schedules[at]
+      lesson = Lesson {
+        date: entry.date,
+        start: entry.start,
+        minutes: entry.minutes,
+        pool: entry.pool,
+      }
+
+      prove schedule.instructor.name == entry.instructor
+      prove any booking in schedule.bookings {
+        booking.lesson == lesson and booking.is_paid(input.agreement)
+      }
+
+      prove owed_lessons(schedule.bookings, input.agreement).has(lesson)
+      prove is_paid(statements[at].days.flat_map(day => day.blocks), minute)
+    }
+  }
+}
+
+pub proof fn the_order_of_lessons_changes_nothing_owed(
+  some_order: [Booking],
+  another: [Booking],
+  agreement: Agreement,
+  pools: Pools,
+) {
+  require is_permutation(some_order, another)
+
+  claim if paid_lessons(some_order, agreement) returns a
+      and paid_lessons(another, agreement) returns b {
+    duties_of(in_order(a), agreement, pools) == duties_of(in_order(b), agreement, pools)
+  }
+
+  if paid_lessons(some_order, agreement) returns a and paid_lessons(another, agreement) returns b {
+    lessons.the_order_given_is_ignored(a, b)
   }
 }
 
