@@ -116,18 +116,11 @@ pub fn paid_blocks(lessons: [Lesson], agreement: Agreement, pools: Pools) -> Lis
   }
 
   var blocks = group(in_order(lessons), agreement, pools)
-  spec work = blocks
   for index in 0..blocks.size {
-    invariant every i in index..blocks.size { identical(blocks[i], work[i]) }
-    invariant every i in 0..blocks.size {
-      blocks[i].date == work[i].date and blocks[i].lessons == work[i].lessons
-    }
-
     next_start = blocks.get(index + 1)?.start
     blocks[index].top_up(next_start, agreement)
   }
 
-  proof flat_map_same(blocks, block => block.lessons, work, block => block.lessons)
   blocks
 }
 
@@ -175,15 +168,9 @@ fn group(sorted: [Lesson], agreement: Agreement, pools: Pools) -> List<Block> {
     invariant latest == came_from(sorted, index)
     invariant block.work_end == latest.ends_at() + changing.after_minutes
     invariant block.start <= latest.ends_at()
-    invariant every duty in duties[..index] {
-      covers(block, duty) or any closed in blocks { covers(closed, duty) }
-    }
 
     invariant blocks.flat_map(closed => closed.lessons) + block.lessons == sorted[..index]
     invariant block.date <= sorted[index - 1].date
-    invariant every closed in blocks { closed.date <= block.date }
-    invariant is_made_of(block, duties, agreement)
-    invariant every closed in blocks { is_made_of(closed, duties, agreement) }
 
     lesson = sorted[index]
     travel = paid_travel(latest, lesson, pools)

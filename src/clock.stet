@@ -44,9 +44,6 @@ pub proof fn instants_follow_the_calendar(
 ) {
   claim (instant(a, a_time) < instant(b, b_time))
     == (a < b or (a == b and a_time.since_midnight < b_time.since_midnight))
-
-  time.epoch_day_is_monotonic(a, b)
-  time.epoch_day_is_monotonic(b, a)
 }
 
 // Returns what the clock shows at an instant.

@@ -19,14 +19,6 @@ pub fn Lesson.ends_at(self) -> Instant { @starts_at() + @minutes }
 pub fn in_order(lessons: [Lesson]) -> List<Lesson> {
   claim is_permutation(result, lessons) and is_in_order(result)
 
-  prove every a in lessons {
-    every b in lessons {
-      if a.starts_at() <= b.starts_at() { a.date <= b.date }
-    }
-  } by {
-    clock.instants_follow_the_calendar(b.date, b.start, a.date, a.start)
-  }
-
   lessons.sorted_by(lesson => (lesson.starts_at(), lesson.minutes, lesson.pool[..]))
 }
 

@@ -40,23 +40,6 @@ pub proof fn a_short_gap_is_paid(
   spec blocks = paid_blocks(lessons, agreement, pools)
 
   claim if is_paid(blocks, before) and is_paid(blocks, after) { is_paid(blocks, minute) }
-
-  if is_paid(blocks, before) and is_paid(blocks, after) { paid_or_in_a_break(blocks, minute) }
-}
-
-proof fn paid_or_in_a_break(blocks: [Block], minute: Int) {
-  require any block in blocks { block.start <= minute }
-  require any block in blocks { minute < block.paid_end }
-  require every block in blocks { block.start < block.paid_end }
-  require every j in 0..blocks.size {
-    every i in 0..j { blocks[i].paid_end <= blocks[j].start }
-  }
-
-  claim is_paid(blocks, minute)
-    or any i in 1..blocks.size { blocks[i - 1].paid_end <= minute < blocks[i].start }
-
-  last = blocks.size - 1
-  if last > 0 and minute < blocks[last - 1].paid_end { paid_or_in_a_break(blocks[..last], minute) }
 }
 
 pub proof fn every_call_is_paid_the_minimum(
@@ -99,10 +82,7 @@ pub proof fn travel_is_paid(
 
   sorted = in_order(lessons)
   if sorted.find_where(lesson => lesson == to) is some(index) {
-    prove any i in 0..index { sorted[i] == from }
     prove came_from(sorted, index) == from
-    duty = duties_of(sorted, agreement, pools)[index]
-    prove duty.start <= minute < duty.end
   }
 }
 

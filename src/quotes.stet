@@ -129,7 +129,6 @@ fn added_warnings(before: [Warning], after: [Warning]) -> List<Warning> {
   }
 
   for index, warning in after {
-    invariant are_added(added, before, after[..index])
     invariant every other: Warning {
       (unmatched.get(other) else 0)
         == max(before.count_of(other) - after[..index].count_of(other), 0)

@@ -204,7 +204,6 @@ fn long_stretches(sorted: [Lesson], limits: WaterLimits) -> List<Warning> {
   var warnings = List<Warning>()
   found = stretches(sorted, limits)
   for index, stretch in found {
-    invariant every warning in warnings { is_past_a_limit(warning, sorted, limits) }
     invariant every done in found[..index] {
       if done.minutes > limits.max_stretch_minutes { warnings.has(:long_stretch(done)) }
     }
@@ -261,7 +260,6 @@ fn minutes_in_day(day: [Lesson], limits: WaterLimits) -> Int {
   claim result == wet_minutes(day, midnight, midnight + 2 * clock.minutes_per_day)
 
   found = stretches(day, limits)
-  prove found.size > 0
   proof water.dry_ends_add_nothing(
     day,
     midnight,

@@ -38,8 +38,6 @@ pub proof fn wet_minutes_add_up(lessons: [Lesson], from: Int, middle: Int, to: I
 
   claim wet_minutes(lessons, from, to)
     == wet_minutes(lessons, from, middle) + wet_minutes(lessons, middle, to)
-
-  range_list_join(from, middle, to)
 }
 
 // Dry minutes on either side add nothing.
@@ -52,7 +50,6 @@ pub proof fn dry_ends_add_nothing(lessons: [Lesson], from: Int, start: Int, end:
   wet_minutes_add_up(lessons, from, start, to)
   wet_minutes_add_up(lessons, start, end, to)
   prove wet_minutes(lessons, from, start) == 0
-  prove wet_minutes(lessons, end, to) == 0
 }
 
 // The lessons before `index` are over at `end`, so the one at `index` adds just its part after
@@ -66,10 +63,7 @@ pub proof fn next_lesson_adds(sorted: [Lesson], index: Int, from: Int, end: Int)
 
   claim wet_minutes(sorted, from, to) == wet_minutes(sorted, from, end) + to - start
 
-  wet_minutes_add_up(sorted, from, end, to)
   wet_minutes_add_up(sorted, end, start, to)
-  prove wet_minutes(sorted, end, start) == 0
-  prove wet_minutes(sorted, start, to) == to - start
 }
 
 pub proof fn more_lessons_add_minutes(before: [Lesson], after: [Lesson], from: Int, to: Int) {

@@ -43,7 +43,6 @@ proof fn added_water_is_new(
       }
     }
   } by {
-    water.more_lessons_add_minutes(before, after, from, to)
     if warning is :long_stretch(stretch) {
       water.more_lessons_add_minutes(before, after, stretch.start, stretch.end)
     }

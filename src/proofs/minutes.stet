@@ -55,6 +55,7 @@ proof fn paid_is_owed(blocks: [Block], duties: [Duty], agreement: Agreement, min
     } else if duties.first_where(duty => duty.start == block.start) is some(first) {
       calls_start_blocks(blocks, duties, agreement, first, at)
       if minute < minimum_end(block, agreement) {
+        // It's in the minimum call of the block's first duty.
         prove bridges(first, first, duties, agreement, minute)
       } else if duties.first_where(duty => duty.start == block.paid_end) is some(next) {
         if duties.first_where(duty => duty.end == block.work_end) is some(last) {
@@ -80,9 +81,9 @@ proof fn owed_is_paid(blocks: [Block], duties: [Duty], agreement: Agreement, min
     duty_is_paid(blocks, duties, agreement, second, minute)
     before = owed_until(first, duties, agreement) - 1
     if before < minute < second.start {
+      // Both sides of the gap are paid, and no break between blocks is that short.
       duty_is_paid(blocks, duties, agreement, first, before)
       duty_is_paid(blocks, duties, agreement, second, second.start)
-      paid_or_in_a_break(blocks, minute)
     }
   }
 }

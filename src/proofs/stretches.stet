@@ -9,8 +9,6 @@ proof fn one_stretch_takes_in(found: [Stretch], lessons: [Lesson], rest: Int, fr
 
   claim any stretch in found { takes_in(stretch, lessons, from, to) }
 
-  prove is_unrested(lessons, rest, from)
-
   if found.find_where(stretch => stretch.start <= from < stretch.end + rest - 1) is some(at) {
     stretch = found[at]
     rested = stretch.end + rest - 1
@@ -18,12 +16,10 @@ proof fn one_stretch_takes_in(found: [Stretch], lessons: [Lesson], rest: Int, fr
       lesson.ends_at() <= stretch.end or lesson.starts_at() > rested
     }
 
-    prove not is_unrested(lessons, rest, rested)
-    prove to <= rested
+    // The stretch is followed by a full rest, so a time with no rest ends before that does.
+    prove not is_unrested(lessons, rest, rested) and to <= rested
     prove wet_minutes(lessons, stretch.end, rested) == 0
     water.wet_minutes_add_up(lessons, stretch.start, stretch.end, rested)
-    water.wet_minutes_add_up(lessons, stretch.start, from, rested)
     water.wet_minutes_add_up(lessons, from, to, rested)
-    prove takes_in(stretch, lessons, from, to)
   }
 }

@@ -37,6 +37,5 @@ proof fn lengths_count_the_minutes(blocks: [Block], from: Int, to: Int) {
     range_list_join(last.start, last.paid_end, to)
     prove range_list(last.start, last.paid_end).count(minute => is_paid(blocks, minute))
       == last.paid_end - last.start
-    prove range_list(last.paid_end, to).count(minute => is_paid(blocks, minute)) == 0
   }
 }
