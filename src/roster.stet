@@ -50,12 +50,15 @@ pub Problem is Shown {
   }
 }
 
-// Every lesson in a Roster is at one of its pools.
 pub type Roster {
   pub readonly agreement: Agreement,
   pub readonly pools: Pools,
   pub readonly schedules: List<Schedule>,
 }
+  // Every lesson in a Roster is at one of its pools.
+  claim every schedule in @schedules {
+    every booking in schedule.bookings { @pools.has(booking.lesson.pool) }
+  }
 
 pub data Schedule { instructor: Instructor, bookings: List<Booking> }
 
