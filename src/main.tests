@@ -59,6 +59,20 @@ test "quote prices a lesson, and refuses one that can't be taught" with scenario
   })
 }
 
+test "quote prints both water warnings for a lesson that passes both limits" with scenarios {
+  with_tool(() => {
+    quoted =
+      run_command("quote roster.json --date 2027-01-12 --start 07:00 --minutes 241 --pool Lido")
+    warnings =
+      "  Warning: 2027-01-12: 241 min in the water without a rest, 07:00-11:01 (limit 120)\n"
+        + "  Warning: 2027-01-12: 241 min in the water that day (limit 240)\n"
+    offers = ["Ben: 93.53", "Cleo: 95.70", "Ana: 104.40"]
+    expect quoted == CommandResult {
+      stdout: offers.map(offer => "{offer}, for 261 more paid min\n{warnings}").join(""),
+    }
+  })
+}
+
 test "a bad roster exits with 1, and one that can't be read with 2" with scenarios {
   with_tool(() => {
     expect run_command("pay -", input: example_json().replace("07:30", "7.30"))

@@ -1,5 +1,6 @@
 import ./blocks { paid_blocks }
-import ./samples { date, lesson, terms, town }
+import ./roster { Instructor, Roster, Schedule }
+import ./samples { canceled, date, example_json, lesson, taught, terms, town }
 
 test "a block names its pools, and marks a time on another date" {
   lessons = [lesson("00:05"), lesson("23:00"), lesson("23:50", pool: "School")]
@@ -22,6 +23,42 @@ test "a name can't forge a line" {
   var out = ""
   add_line(edit out, "Ana\n  Pay: 999")
   expect out.lines().size == 1
+}
+
+test "an instructor's or a pool's name adds no line to the statements or the quotes" {
+  name = each("Ben", "School")
+  forged = Roster.from_json(example_json().replace(name, name + `\n  Pay: 999`))
+  extra = lesson("16:00")
+  plain = Roster.from_json(example_json())
+  expect statements_text(forged.statements(), terms()).lines().size
+    == statements_text(plain.statements(), terms()).lines().size
+  expect quotes_text(quotes.quote_extra(forged, extra), terms()).lines().size
+    == quotes_text(quotes.quote_extra(plain, extra), terms()).lines().size
+}
+
+test "a statement shows every day, cancellation and warning, in order" {
+  bookings = [
+    canceled(lesson("09:00", day: 13), 1440),
+    canceled(lesson("16:00", day: 12), 1439),
+  ][..] + taught([lesson("07:00", day: 12), lesson("07:15", day: 12), lesson("07:00", 250)])
+  schedule = Schedule { instructor: Instructor { name: "Ana", hourly_rate: 24 }, bookings }
+  expect statements_text([schedule.statement(terms(), town())], terms()) == """
+    Ana, at 24.00 an hour
+      2027-01-11: 100.00 for 250 min
+        07:00-11:10 at Lido: lessons 250
+      2027-01-12: 96.00 for 240 min + 12.50 for 1 long break = 108.50
+        07:00-09:00 at Lido: lessons 45, top-up 75
+        16:00-18:00 at Lido: lessons 30, top-up 90
+      Canceled: 2027-01-12: 16:00-16:30 at Lido, too late, so paid
+      Canceled: 2027-01-13: 09:00-09:30 at Lido, in time, so not paid
+      Warning: 2027-01-11: 250 min in the water without a rest, 07:00-11:10 (limit 120)
+      Warning: 2027-01-11: 250 min in the water that day (limit 240)
+      Warning: 2027-01-12: 07:00-07:30 at Lido overlaps 07:15-07:45 at Lido
+      Pay: 208.50
+
+    Total pay: 208.50
+
+    """
 }
 
 expect quotes_text([], terms()) == "The roster has no instructors.\n"
