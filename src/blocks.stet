@@ -108,9 +108,13 @@ pub fn paid_blocks(lessons: [Lesson], agreement: Agreement, pools: Pools) -> Lis
         and result[i].paid_end - minimum_end(result[i], agreement) <= agreement.paid_gap_minutes)
   }
 
-  // Each lesson is listed in one block, which has the date of its first.
+  // Each lesson is listed once, in the block that pays for it. A block has the date of its first.
   claim result.flat_map(block => block.lessons) == in_order(lessons)
   claim every block in result { block.lessons.first()?.date == block.date }
+  claim every block in result {
+    every lesson in block.lessons { holds(block, lesson, agreement.changing) }
+  }
+
   claim every j in 0..result.size {
     every i in 0..j { result[i].date <= result[j].date }
   }
@@ -148,6 +152,10 @@ fn group(sorted: [Lesson], agreement: Agreement, pools: Pools) -> List<Block> {
 
   claim result.flat_map(block => block.lessons) == sorted
   claim every block in result { block.lessons.first()?.date == block.date }
+  claim every block in result {
+    every lesson in block.lessons { holds(block, lesson, agreement.changing) }
+  }
+
   claim every j in 0..result.size {
     every i in 0..j { result[i].date <= result[j].date }
   }
