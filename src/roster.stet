@@ -175,6 +175,11 @@ pub fn Schedule.statement(self, agreement: Agreement, pools: Pools) -> Statement
   claim result.days == paid_days(@bookings, @instructor.hourly_rate, agreement, pools)
   claim result.warnings == find_warnings(@bookings, agreement, pools)
   claim is_permutation(result.cancellations, @bookings.filter(booking => booking.status != :taught))
+  claim every j in 0..result.cancellations.size {
+    every i in 0..j {
+      result.cancellations[i].lesson.starts_at() <= result.cancellations[j].lesson.starts_at()
+    }
+  }
 
   Statement {
     instructor: @instructor,
