@@ -39,4 +39,7 @@ SPEC.md is silent on these, and each changes what someone is paid. This is what'
 - Lessons that overlap, or leave no time to travel, get a warning and are still paid, each minute
   once. Two pools with a travel time of 0 are one site, where lessons can be back to back.
 - Warnings don't change the exit code. A quote lists only those that the lesson causes or changes.
+- Warnings are listed by date. A stretch has the date of its first lesson, and an overlap or a rushed
+  trip has the date of its second. Cancellations are listed in order of time.
+- Quotes that tie are in the order in which the roster lists the instructors.
 - Names are matched exactly, including case.

@@ -74,21 +74,49 @@ fn main() {
 
 ## What's proved, and what's tested
 
-Proved, for any one instructor's lessons and any agreement, whenever pay is worked out:
-- Every minute of a paid lesson, and of the changing around it, is in a paid block.
+The proofs cover any lessons and any agreement, whenever the call returns. They measure the code
+against plain definitions of the minutes that are owed (src/owed.stet) and of time in the water
+(src/water.stet), which follow today's answers to the open questions in NOTES.md.
+
+Proved of the roster, once its JSON has been read:
+- Each lesson goes to its own instructor alone, with its time, pool and notice unchanged, and is at
+  one of the pools. Each travel time is the roster's, in the direction that it's listed.
+- The paid lessons are exactly those that weren't canceled with enough notice, and every minute of
+  one is paid on its instructor's statement. A late cancellation leaves the blocks, wages and
+  premiums just as if the lesson had been taught.
+
+Proved of pay:
+- The changing around a paid lesson is paid, and so is the travel between two in a row on one date,
+  as far as there's time for it.
 - A gap between two paid minutes is paid if it's no longer than the agreed length.
-- No minute is in two blocks, and a block's headings add up to its length.
-- From the start of each block, every minute of the minimum call is paid.
-- The paid lessons are exactly those that weren't canceled with enough notice. A late cancellation
-  leaves the blocks, wages and premiums just as if the lesson had been taught.
-- Given a day's blocks, the wages are their minutes at the hourly rate, to the nearest cent, and
-  there's one premium for each long break between them, up to the daily limit.
+- From the start of each call, every minute of the minimum call is paid.
+- No other minute is paid, and none is paid twice, over all the days of a statement. The order of
+  the lessons doesn't change which minutes those are.
+- Each block is in one day, which has the date of its first lesson, and each date has one day. A
+  day's wages are its minutes at the hourly rate, to the nearest cent, and there's one premium for
+  each long break between its blocks, up to the daily limit. A block's headings add up to its length.
+- A statement's total is the owed minutes at the hourly rate, to within half a cent a day, plus those
+  premiums. When `swimpay pay` succeeds, it has printed each statement once, ending in that total as
+  its `Pay:` line, and then their sum as `Total pay:`.
+
+Proved of warnings and quotes:
+- Taught lessons that pass the limit for a stretch or a day get a warning with the right minutes,
+  and there's no such warning unless a limit is passed.
+- There's a warning of an overlap or a rushed trip just when a lesson has one with the earlier lesson
+  that ends last. Warnings are in date order, and cancellations are in order of time.
+- Each instructor gets one quote. Its cost and minutes are the change in their statement, and its
+  warnings are just the new ones. It has one whenever the lesson adds time in the water past a limit.
+- Quotes with no new warning come first, and each group is cheapest first.
 
 Only tested:
-- Against slow, minute-by-minute models: where blocks start, that nothing more is paid than is owed,
-  travel, which heading a minute goes under, and the water warnings.
-- By examples and generated cases: turning dates and times into minutes, sorting blocks into days,
-  the totals, clash warnings, quotes, reading a roster, and what the command prints.
+- Before the proofs start: reading the command line, the file and its JSON, turning a date and a time
+  into minutes (of which just the order is proved), and that a good roster is accepted.
+- After they stop: the wording of every line but the two totals, that each day, cancellation, warning
+  and quote is shown, and the exit codes.
+- Which heading a minute goes under, against a slow, minute-by-minute model. Also which date a
+  warning is listed under, that one isn't given twice, and the order of quotes that tie.
+- That a roster which was accepted causes no crash. The lower-level functions, such as `paid_blocks`,
+  panic on travel to an unknown pool, and their proofs say nothing of such a call.
 - The built program, on 336,000 lessons. That takes under a second, and about 150 MB.
 
 Checked at run time: every number's range and every name in a roster, and that no sum overflows.
