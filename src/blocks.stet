@@ -175,10 +175,8 @@ fn group(sorted: [Lesson], agreement: Agreement, pools: Pools) -> List<Block> {
     invariant block.start <= sorted[index - 1].starts_at() - changing.before_minutes
     invariant latest == came_from(sorted, index)
     invariant block.work_end == latest.ends_at() + changing.after_minutes
-    invariant block.start <= latest.ends_at()
 
     invariant blocks.flat_map(closed => closed.lessons) + block.lessons == sorted[..index]
-    invariant block.date <= sorted[index - 1].date
 
     lesson = sorted[index]
     travel = paid_travel(latest, lesson, pools)

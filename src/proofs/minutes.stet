@@ -53,7 +53,6 @@ proof fn paid_is_owed(blocks: [Block], duties: [Duty], agreement: Agreement, min
     if minute < block.work_end {
       prove owed.is_on_duty(duties, agreement, minute)
     } else if duties.first_where(duty => duty.start == block.start) is some(first) {
-      calls_start_blocks(blocks, duties, agreement, first, at)
       if minute < minimum_end(block, agreement) {
         // It's in the minimum call of the block's first duty.
         prove bridges(first, first, duties, agreement, minute)
@@ -81,8 +80,10 @@ proof fn owed_is_paid(blocks: [Block], duties: [Duty], agreement: Agreement, min
     duty_is_paid(blocks, duties, agreement, second, minute)
     before = owed_until(first, duties, agreement) - 1
     if before < minute < second.start {
-      // Both sides of the gap are paid, and no break between blocks is that short.
+      // The minute before the gap is paid.
       duty_is_paid(blocks, duties, agreement, first, before)
+
+      // So is the one after it, and no break between blocks is that short.
       duty_is_paid(blocks, duties, agreement, second, second.start)
     }
   }

@@ -12,14 +12,10 @@ proof fn one_stretch_takes_in(found: [Stretch], lessons: [Lesson], rest: Int, fr
   if found.find_where(stretch => stretch.start <= from < stretch.end + rest - 1) is some(at) {
     stretch = found[at]
     rested = stretch.end + rest - 1
-    prove every lesson in lessons {
-      lesson.ends_at() <= stretch.end or lesson.starts_at() > rested
-    }
 
     // The stretch is followed by a full rest, so a time with no rest ends before that does.
     prove not is_unrested(lessons, rest, rested) and to <= rested
     prove wet_minutes(lessons, stretch.end, rested) == 0
-    water.wet_minutes_add_up(lessons, stretch.start, stretch.end, rested)
     water.wet_minutes_add_up(lessons, from, to, rested)
   }
 }
