@@ -68,6 +68,24 @@ test "a replacement in a canceled lesson's time isn't paid on top of it" {
   expect paid_days(bookings, 24, terms(), town())[0].paid_minutes == 150
 }
 
+fn paid_travel_minutes(bookings: [Booking]) -> Int {
+  paid_days(bookings, 24, terms(), town())[0].blocks.sum(block => block.minutes.travel)
+}
+
+test "the trip to a replacement at another pool is paid" {
+  (usual, other) = each(("Lido", "School"), ("School", "Lido"))
+  afternoon =
+    [canceled(lesson("16:00", pool: usual), 60)][..] + taught([lesson("16:00", pool: other)])
+  expect paid_travel_minutes(taught([lesson("07:00", pool: usual)]) + afternoon) == 20
+}
+
+test "the trip back from a replacement at another pool is paid" {
+  (usual, other) = each(("Lido", "School"), ("School", "Lido"))
+  morning =
+    [canceled(lesson("07:00", pool: usual), 60)][..] + taught([lesson("07:00", pool: other)])
+  expect paid_travel_minutes(morning + taught([lesson("16:00", pool: usual)])) == 20
+}
+
 test "every block is paid once, on its own date" (drafts: List<Draft>) {
   lessons = drafts.map(draft => draft.lesson())
   days = days_of(lessons)
