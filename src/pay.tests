@@ -1,5 +1,6 @@
 import ./lessons { Lesson }
-import ./samples { Draft, canceled, date, lesson, taught, terms, town }
+import ./pools { Trip }
+import ./samples { Draft, Place, Tens, canceled, date, lesson, taught, terms, town }
 
 fn days_of(lessons: [Lesson], agreement: Agreement = terms()) -> List<Day> {
   paid_days(taught(lessons), 24, agreement, town())
@@ -92,4 +93,33 @@ test "every block is paid once, on its own date" (drafts: List<Draft>) {
   expect days.flat_map(day => day.blocks) == paid_blocks(lessons, terms(), town())
   expect days.all(day => day.blocks.all(block => block.date == day.date))
   expect days.size <= 1 or days.map(day => day.date) == [date(11), date(12)]
+}
+
+// With so few times to choose from, lessons often start or end together.
+data Slot { is_afternoon: Bool, is_later: Bool, is_long: Bool, place: Place }
+
+// Returns each day's pay, if the Lido, the Annex and the School go by these names.
+fn pay_with_names(names: [Str], slots: [Slot], trip_tens: [Tens; 3]) -> List<Money> {
+  trips = List.filled_by(3, i => Trip {
+    from: names[i],
+    to: names[(i + 1) % 3],
+    minutes: trip_tens[i] * 10,
+  })
+
+  pools = Pools(names.map(name => "{name}"), trips) catch _ { panic("every trip is listed") }
+  lessons = slots.map(slot => {
+    start = "{if slot.is_afternoon { 16 } else { 7 }}:{if slot.is_later { "30" } else { "00" }}"
+    lesson(start, if slot.is_long { 150 } else { 120 }, names[Int(slot.place)])
+  })
+
+  paid_days(taught(lessons), 24, terms(changing: 10), pools).map(day => day.total())
+}
+
+test "what the pools are called makes no difference to pay" (
+  slots: List<Slot>,
+  trip_tens: [Tens; 3],
+) {
+  pay = pay_with_names(["A", "B", "C"], slots, trip_tens)
+  expect pay_with_names(["C", "B", "A"], slots, trip_tens) == pay
+  expect pay_with_names(["B", "C", "A"], slots, trip_tens) == pay
 }

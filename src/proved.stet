@@ -3,7 +3,7 @@ import ./agreement { Agreement, Price, SplitDay }
 import ./blocks { Block, covers, is_made_of, minimum_end, paid_blocks }
 import ./bookings { Booking, owed_lessons, paid_lessons }
 import ./clock { Instant }
-import ./lessons { Lesson, came_from, in_order }
+import ./lessons { Lesson, in_order }
 import ./owed { Duty, bridges, duties_of, is_call, is_owed, owed_until }
 import ./pay { Day, is_priced, paid_days, premiums_owed }
 import ./pools { Pools }
@@ -58,6 +58,7 @@ pub proof fn every_call_is_paid_the_minimum(
 }
 
 // Between two lessons in a row on one date, the whole trip is paid, or all the time that there is.
+// That holds even if other lessons end with the first, or start with the second.
 pub proof fn travel_is_paid(
   lessons: [Lesson],
   agreement: Agreement,
@@ -68,10 +69,7 @@ pub proof fn travel_is_paid(
 ) {
   require lessons.has(from), lessons.has(to), from.date == to.date
   require every other in lessons {
-    other == from
-      or other == to
-      or other.ends_at() < from.ends_at()
-      or other.starts_at() > to.starts_at()
+    other.ends_at() <= from.ends_at() or other.starts_at() >= to.starts_at()
   }
 
   require from.ends_at() <= minute < to.starts_at()
@@ -79,11 +77,6 @@ pub proof fn travel_is_paid(
     <= pools.trip_minutes(from.pool, to.pool) + agreement.changing.before_minutes
 
   claim if paid_blocks(lessons, agreement, pools) returns blocks { is_paid(blocks, minute) }
-
-  sorted = in_order(lessons)
-  if sorted.find_where(lesson => lesson == to) is some(index) {
-    prove came_from(sorted, index) == from
-  }
 }
 
 // Nothing more is paid than is owed, and nothing less.
