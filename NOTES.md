@@ -24,11 +24,13 @@ SPEC.md is silent on these, and each changes what someone is paid. This is what'
 
 ## Other rules
 - Times are read off the wall clock. A change of the clocks during a block is ignored.
-- The order of the lessons in a roster makes no difference to pay.
+- Neither the order of the lessons in a roster nor what the pools are called changes anyone's pay.
 - Changing and travel are work. A gap is the time that's left after them, and they count toward the
   minimum call.
 - Travel is placed just before changing for the next lesson, and is from the pool of the lesson that
   ended last. Where lessons are too close for changing and travel, only the time between is paid.
+- Where lessons start together or end together, as a replacement does with a canceled one, the
+  longest of the possible trips is paid.
 - A block belongs to the date of its first lesson, even if it runs past midnight. Only a break
   between two blocks of one date can earn a premium, and it's measured from the end of any top-up.
 - Exactly the required notice is enough. A late cancellation brings its changing, travel, gaps,

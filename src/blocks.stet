@@ -5,6 +5,7 @@ import ./clock { Instant }
 import ./lessons { Lesson, came_from, in_order, is_in_order }
 import ./owed { Duty, duties_of, is_on_duty }
 import ./pools { Pools }
+import ./travel { paid_trips }
 
 // What paid minutes were paid for. Each minute counts under one heading.
 pub data Tally {
@@ -162,26 +163,22 @@ fn group(sorted: [Lesson], agreement: Agreement, pools: Pools) -> List<Block> {
 
   first = sorted.first() else return []
   changing = agreement.changing
+  trips = paid_trips(sorted, pools)
   var blocks = List<Block>(), block = Block.open(first, changing, 0)
-
-  // The instructor sets off from the lesson that ends last, which in an overlap may not be the
-  // one that starts last.
-  var latest = first
   for index in 1..sorted.size {
     invariant every done in sorted[..index] {
       holds(block, done, changing) or any closed in blocks { holds(closed, done, changing) }
     }
 
     invariant block.start <= sorted[index - 1].starts_at() - changing.before_minutes
-    invariant latest == came_from(sorted, index)
-    invariant block.work_end == latest.ends_at() + changing.after_minutes
+    invariant block.work_end == came_from(sorted, index).ends_at() + changing.after_minutes
 
     invariant blocks.flat_map(closed => closed.lessons) + block.lessons == sorted[..index]
 
     lesson = sorted[index]
-    travel = paid_travel(latest, lesson, pools)
+    travel = trips[index]
     prove duties[index].start == min(
-      max(work_start(lesson, changing, travel), latest.ends_at()),
+      max(work_start(lesson, changing, travel), came_from(sorted, index).ends_at()),
       lesson.starts_at() - changing.before_minutes,
     )
     prove duties[index].end == lesson.ends_at() + changing.after_minutes
@@ -190,17 +187,10 @@ fn group(sorted: [Lesson], agreement: Agreement, pools: Pools) -> List<Block> {
     } else {
       blocks.push(replace(edit block, Block.open(lesson, changing, travel)))
     }
-
-    if lesson.ends_at() >= latest.ends_at() { latest = lesson }
   }
 
   blocks.push(block)
   blocks
-}
-
-// Getting to a day's first lesson is a commute, and isn't paid.
-fn paid_travel(from: Lesson, to: Lesson, pools: Pools) -> Int {
-  if from.date == to.date { pools.travel_minutes(from.pool, to.pool) } else { 0 }
 }
 
 // The instructor travels as late as possible, and then changes.

@@ -43,6 +43,18 @@ pub spec fn came_from(sorted: [Lesson], index: Int) -> Lesson {
   if earlier.ends_at() > sorted[index - 1].ends_at() { earlier } else { sorted[index - 1] }
 }
 
+pub proof fn a_tie_goes_to_the_later_date(sorted: [Lesson], index: Int, lesson: Lesson) {
+  require is_in_order(sorted), 0 <= index <= sorted.size, sorted[..index].has(lesson)
+
+  decreases index
+
+  claim if came_from(sorted, index).ends_at() == lesson.ends_at() {
+    came_from(sorted, index).date >= lesson.date
+  }
+
+  if sorted[..index - 1].has(lesson) { a_tie_goes_to_the_later_date(sorted, index - 1, lesson) }
+}
+
 // A lesson is only tied with a copy of itself.
 spec fn is_before(a: Lesson, b: Lesson) -> Bool {
   (a.starts_at(), a.minutes, a.pool[..]) < (b.starts_at(), b.minutes, b.pool[..])

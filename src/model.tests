@@ -30,8 +30,7 @@ fn mark_short_gaps(edit sheet: List<Label>, longest: Int) {
   }
 }
 
-fn time_sheet(given: [Lesson], agreement: Agreement) -> List<Label> {
-  lessons = given.sorted_by(lesson => (first_minute(lesson), end_minute(lesson), lesson.pool[..]))
+fn time_sheet(lessons: [Lesson], agreement: Agreement) -> List<Label> {
   Changing { before_minutes: before, after_minutes: after } = agreement.changing
   pools = town()
   var sheet = List.filled(sheet_minutes, Label.unpaid)
@@ -43,13 +42,16 @@ fn time_sheet(given: [Lesson], agreement: Agreement) -> List<Label> {
     mark(edit sheet, first_minute(lesson) - before, end_minute(lesson) + after, :changing)
   }
 
-  for index, lesson in lessons {
-    previous = lessons[..index].sorted_by(end_minute).pop() else continue
-    if previous.date != lesson.date { continue }
+  for lesson in lessons {
+    earlier = lessons.filter(other => first_minute(other) < first_minute(lesson))
+    free_at = earlier.map(end_minute).max() else continue
+    origins = earlier.filter(other => end_minute(other) == free_at)
+    if origins.all(origin => origin.date != lesson.date) { continue }
     arrival = first_minute(lesson) - before
-    departure =
-      max(arrival - pools.travel_minutes(previous.pool, lesson.pool), end_minute(previous))
-    mark(edit sheet, departure, arrival, :travel)
+    for origin in origins {
+      departure = max(arrival - pools.travel_minutes(origin.pool, lesson.pool), free_at)
+      mark(edit sheet, departure, arrival, :travel)
+    }
   }
 
   mark_short_gaps(edit sheet, agreement.paid_gap_minutes)

@@ -7,21 +7,53 @@ import ./pools { Pools }
 // The work that one lesson brings: any travel, changing, the lesson itself and changing again.
 pub spec data Duty { start: Int, end: Int }
 
+// There's a trip between two lessons in a row on one date. If several end together or start
+// together, it's the longest from any of the first to any of the second.
+pub spec fn travel_before(sorted: [Lesson], index: Int, pools: Pools) -> Int {
+  require 0 <= index < sorted.size
+
+  previous = came_from(sorted, index)
+  lesson = sorted[index]
+  if previous.date != lesson.date or previous.ends_at() > lesson.starts_at() { return 0 }
+  longest_between(
+    sorted[..index].filter(other => other.ends_at() == previous.ends_at()),
+    sorted[index..].filter(other => other.starts_at() == lesson.starts_at()),
+    pools,
+  )
+}
+
+spec fn longest_between(origins: [Lesson], destinations: [Lesson], pools: Pools) -> Int {
+  claim every from in origins {
+    every to in destinations { pools.trip_minutes(from.pool, to.pool) <= result }
+  }
+
+  claim result == 0 or any from in origins {
+    any to in destinations { pools.trip_minutes(from.pool, to.pool) == result }
+  }
+
+  from = origins.last() else return 0
+  max(
+    longest_between(origins[..origins.size - 1], destinations, pools),
+    greatest(destinations.map(to => pools.trip_minutes(from.pool, to.pool))),
+  )
+}
+
+spec fn greatest(lengths: [Int]) -> Int {
+  claim every length in lengths { length <= result }
+  claim result == 0 or lengths.has(result)
+
+  last = lengths.last() else return 0
+  max(greatest(lengths[..lengths.size - 1]), last)
+}
+
 pub spec fn duty_at(sorted: [Lesson], index: Int, agreement: Agreement, pools: Pools) -> Duty {
   require 0 <= index < sorted.size
 
   lesson = sorted[index]
-  previous = came_from(sorted, index)
-  travel = if previous.date == lesson.date {
-    pools.trip_minutes(previous.pool, lesson.pool)
-  } else {
-    0
-  }
-
   arrival = lesson.starts_at() - agreement.changing.before_minutes
 
   // Nobody sets off before the previous lesson is over.
-  departure = max(arrival - travel, previous.ends_at())
+  departure = max(arrival - travel_before(sorted, index, pools), came_from(sorted, index).ends_at())
   Duty { start: min(departure, arrival), end: lesson.ends_at() + agreement.changing.after_minutes }
 }
 

@@ -3,8 +3,8 @@ import ./agreement { Agreement, Price, SplitDay }
 import ./blocks { Block, covers, is_made_of, minimum_end, paid_blocks }
 import ./bookings { Booking, owed_lessons, paid_lessons }
 import ./clock { Instant }
-import ./lessons { Lesson, in_order }
-import ./owed { Duty, bridges, duties_of, is_call, is_owed, owed_until }
+import ./lessons { Lesson, a_tie_goes_to_the_later_date, came_from, in_order }
+import ./owed { Duty, bridges, duties_of, is_call, is_owed, owed_until, travel_before }
 import ./pay { Day, is_priced, paid_days, premiums_owed }
 import ./pools { Pools }
 import ./roster { Entry, Input, Roster, Schedule }
@@ -77,6 +77,21 @@ pub proof fn travel_is_paid(
     <= pools.trip_minutes(from.pool, to.pool) + agreement.changing.before_minutes
 
   claim if paid_blocks(lessons, agreement, pools) returns blocks { is_paid(blocks, minute) }
+
+  // The trip is paid before the first of the lessons that start together.
+  sorted = in_order(lessons)
+  if sorted.find_where(lesson => lesson.starts_at() == to.starts_at()) is some(index) {
+    prove sorted[..index].has(from)
+    prove sorted[index..].has(to)
+    prove came_from(sorted, index).ends_at() == from.ends_at()
+    a_tie_goes_to_the_later_date(sorted, index, from)
+    clock.instants_follow_the_calendar(to.date, to.start, sorted[index].date, sorted[index].start)
+    clock.instants_follow_the_calendar(sorted[index].date, sorted[index].start, to.date, to.start)
+    prove came_from(sorted, index).date == sorted[index].date
+    prove travel_before(sorted, index, pools) >= pools.trip_minutes(from.pool, to.pool)
+    duty = duties_of(sorted, agreement, pools)[index]
+    prove duty.start <= minute < duty.end
+  }
 }
 
 // Nothing more is paid than is owed, and nothing less.
