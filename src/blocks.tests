@@ -48,6 +48,17 @@ test "a short gap across midnight is paid, with the day before" {
   expect block.date == samples.date(11) and block.work_end == at("00:40", day: 12)
 }
 
+test "a short gap is paid across the end of a year, and of February" {
+  (eve, morning) =
+    each(("2027-12-31", "2028-01-01"), ("2027-02-28", "2027-03-01"), ("2028-02-29", "2028-03-01"))
+  lessons = [(eve, "23:20"), (morning, "00:10")].map(((date, start)) => Lesson {
+    ..lesson(start),
+    date: time.Date.parse(date) else panic("no date"),
+  })
+
+  expect blocks_of(lessons).map(block => block.minutes.gaps) == [20]
+}
+
 test "only a block below the minimum is topped up" {
   blocks = blocks_of([lesson("07:00", 119), lesson("12:00", 120), lesson("16:00", 121)])
   expect paid_times(blocks) == ["07:00-09:00", "12:00-14:00", "16:00-18:01"]

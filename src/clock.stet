@@ -46,6 +46,19 @@ pub proof fn instants_follow_the_calendar(
     == (a < b or (a == b and a_time.since_midnight < b_time.since_midnight))
 }
 
+// No time is gained or lost at midnight, even at the end of a month or a year.
+pub proof fn instants_count_minutes(
+  date: time.Date,
+  at: ClockTime,
+  days_later: Int,
+  later_time: ClockTime,
+) {
+  claim if date.plus_days(days_later) is some(later) {
+    instant(later, later_time) - instant(date, at)
+      == days_later * 24 * 60 + later_time.since_midnight - at.since_midnight
+  }
+}
+
 // Returns what the clock shows at an instant.
 pub fn time_at(at: Instant) -> ClockTime {
   ClockTime { since_midnight: at.floor_mod(minutes_per_day) }
