@@ -34,7 +34,24 @@ spec fn is_listed(trips: [Trip], from: Str, to: Str) -> Bool {
   any trip in trips { trip.from == from and trip.to == to }
 }
 
+// No pool or trip is listed twice, each trip joins two of the pools, and every two pools have one.
+pub spec fn are_complete(names: [Name], trips: [Trip]) -> Bool {
+  (every j in 0..names.size {
+    every i in 0..j {
+      names[i] != names[j]
+        and (is_listed(trips, names[i], names[j]) or is_listed(trips, names[j], names[i]))
+    }
+  })
+    and every i, trip in trips {
+      names.has(trip.from)
+        and names.has(trip.to)
+        and trip.from != trip.to
+        and not is_listed(trips[..i], trip.from, trip.to)
+    }
+}
+
 pub fn Pools.new(names: [Name], trips: [Trip]) -> Pools {
+  claim if are_complete(names, trips) { succeeds }
   claim if succeeds {
     every name: Text { result.has(name) == names.any(listed => listed == name) }
   }
@@ -79,7 +96,7 @@ pub fn Pools.new(names: [Name], trips: [Trip]) -> Pools {
     }
 
     invariant every a, row in minutes_from {
-      every b, _ in row { is_listed(trips, a, b) }
+      every b, _ in row { is_listed(trips[..index], a, b) }
     }
 
     if not minutes_from.has(to) { fail Problem.unknown_pool(to) }

@@ -6,7 +6,7 @@ import ./bookings { Booking }
 import ./clock { ClockTime }
 import ./lessons { Length, Lesson, Name }
 import ./pay { Day, paid_days }
-import ./pools { Pools, Trip }
+import ./pools { Pools, Trip, are_complete }
 import ./warnings { Warning, find_warnings }
 
 // What the supervisor supplies.
@@ -84,7 +84,21 @@ pub fn Roster.from_json(source: [u8]) -> Roster {
   Roster(json.decode_strict<Input>(source))
 }
 
+// No instructor is listed twice, and each lesson names one of them and one of the pools.
+spec fn names_match(input: Input) -> Bool {
+  (every j in 0..input.instructors.size {
+    every i in 0..j { input.instructors[i].name != input.instructors[j].name }
+  })
+    and every entry in input.lessons {
+      input.pools.has(entry.pool)
+        and any instructor in input.instructors { instructor.name == entry.instructor }
+    }
+}
+
 pub fn Roster.new(input: Input) -> Roster {
+  // A good roster is never refused.
+  claim if are_complete(input.pools, input.travel) and names_match(input) { succeeds }
+
   claim if succeeds { result.agreement == input.agreement }
   claim if succeeds { identical(result.pools, Pools(input.pools, input.travel)) }
   claim if succeeds {
