@@ -1,3 +1,4 @@
+import ./agreement { WaterLimits }
 import ./blocks { paid_blocks }
 import ./roster { Instructor, Roster, Schedule }
 import ./samples { canceled, date, example_json, lesson, taught, terms, town }
@@ -57,6 +58,50 @@ test "a statement shows every day, cancellation and warning, in order" {
       Pay: 208.50
 
     Total pay: 208.50
+
+    """
+}
+
+// No two of the agreement's lengths are the same here, so that one can't be shown for another.
+test "a statement shows every block and premium of a day, and every kind of warning" {
+  water = WaterLimits { max_stretch_minutes: 100, rest_minutes: 15, max_daily_minutes: 200 }
+  agreement = Agreement { ..terms(), water }
+  bookings = taught([
+    lesson("06:00"),
+    lesson("06:40", pool: "School"),
+    lesson("12:00", pool: "School"),
+    lesson("22:00", 150, "School"),
+    lesson("00:15", pool: "School", day: 12),
+  ])
+  schedule = Schedule { instructor: Instructor { name: "Ana", hourly_rate: 24 }, bookings }
+  expect statement_text(schedule.statement(agreement, town()), agreement) == """
+    Ana, at 24.00 an hour
+      2027-01-11: 162.00 for 405 min + 25.00 for 2 long breaks = 187.00
+        06:00-08:00 at Lido, then School: lessons 60, travel 10, top-up 50
+        12:00-14:00 at School: lessons 30, top-up 90
+        22:00-00:45(+1d) at School: lessons 165
+      Warning: 2027-01-11: 10 min too little to change and travel from 06:00-06:30 at Lido to 06:40-07:10 at School
+      Warning: 2027-01-11: 165 min in the water without a rest, 22:00-00:45(+1d) (limit 100)
+      Warning: 2027-01-11: 240 min in the water that day (limit 200)
+      Warning: 2027-01-12: 22:00(-1d)-00:30 at School overlaps 00:15-00:45 at School
+      Pay: 187.00
+
+
+    """
+}
+
+test "every quote is shown, whether it costs or saves, with its own warnings" {
+  rushed = Warning.rushed_trip(lesson("07:00"), lesson("07:45", pool: "School"), 5)
+  offers = [
+    Quote { instructor: "Ana", cost: -36, paid_minutes: -90, new_warnings: [] },
+    Quote { instructor: "Ben", cost: -0.50, paid_minutes: 30, new_warnings: [] },
+    Quote { instructor: "Cleo", cost: 0, paid_minutes: 0, new_warnings: [rushed] },
+  ]
+  expect quotes_text(offers, terms()) == """
+    Ana: -36.00, for 90 fewer paid min
+    Ben: -0.50, for 30 more paid min
+    Cleo: 0.00, for 0 more paid min
+      Warning: 2027-01-11: 5 min too little to change and travel from 07:00-07:30 at Lido to 07:45-08:15 at School
 
     """
 }

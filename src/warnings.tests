@@ -79,6 +79,19 @@ test "a clash across midnight has the later date, and a stretch has the earlier 
   expect warnings.map(warning => warning.date().day) == [11, 12]
 }
 
+test "a rushed trip across midnight is given once, with the later date" {
+  first = lesson("23:20")
+  second = lesson("00:10", pool: "School", day: 12)
+  warnings = warnings_of([first, second])
+  expect warnings == [:rushed_trip(first, second, 20)]
+  expect warnings[0].date() == date(12)
+}
+
+test "no warning is given twice for different lessons" (drafts: List<Draft>) {
+  warnings = warnings_of(Set.of(drafts.map(draft => draft.lesson())).keys())
+  expect Set.of(warnings).size == warnings.size
+}
+
 test "lessons on one site can be back to back" {
   expect warnings_of([lesson("07:00"), lesson("07:30", pool: each("Lido", "Annex"))]).is_empty()
 }
