@@ -26,7 +26,7 @@ Build it with `stet release -o out/swimpay`.
 
 Quotes with no new warning come first, and then the cheapest. Give `-` as the roster to read standard
 input. The exit code is 1 for a roster or a pool that's refused, 2 for a wrong command line or a file
-that can't be read, and 3 if output was lost.
+that can't be read, and 3 if output was lost. A closed pipe, as with `| head`, ends it quietly with 141.
 
 ## The roster
 

@@ -34,6 +34,11 @@ expect_line "Total pay: 7828800.00"
 "$PROGRAM" quote year.json --date 2027-06-30 --start 12:00 --minutes 30 --pool Lido > out
 expect_line "N200: 48.00, for 120 more paid min"
 
+# A reader that stops early ends the program quietly, and not with success.
+{ "$PROGRAM" pay year.json 2> errors || echo $? > out; } | head -n 1 > /dev/null
+expect_line 141
+[ ! -s errors ] || { echo "expected no message, but got: $(cat errors)"; exit 1; }
+
 cat > extreme.json <<'JSON'
 {
   "agreement": {
