@@ -79,6 +79,8 @@ against plain definitions of the minutes that are owed (src/owed.stet) and of ti
 (src/water.stet), which follow today's answers to the open questions in NOTES.md.
 
 Proved of the roster, once its JSON has been read:
+- It isn't refused if its names match, no pool, trip or instructor is listed twice, each trip joins
+  two different pools, and every two pools have a travel time.
 - Each lesson goes to its own instructor alone, with its time, pool and notice unchanged, and is at
   one of the pools. Each travel time is the roster's, in the direction that it's listed.
 - The paid lessons are exactly those that weren't canceled with enough notice, and every minute of
@@ -86,8 +88,10 @@ Proved of the roster, once its JSON has been read:
   premiums just as if the lesson had been taught.
 
 Proved of pay:
+- The time between two dates and times is counted exactly, by the calendar and the wall clock.
 - The changing around a paid lesson is paid, and so is the travel between two in a row on one date,
-  as far as there's time for it.
+  as far as there's time for it, even if other lessons end with the first or start with the second.
+  A lesson that runs on past the first's end, or starts before the second, takes its place.
 - A gap between two paid minutes is paid if it's no longer than the agreed length.
 - From the start of each call, every minute of the minimum call is paid.
 - No other minute is paid, and none is paid twice, over all the days of a statement. The order of
@@ -109,14 +113,16 @@ Proved of warnings and quotes:
 - Quotes with no new warning come first, and each group is cheapest first.
 
 Only tested:
-- Before the proofs start: reading the command line, the file and its JSON, turning a date and a time
-  into minutes (of which just the order is proved), and that a good roster is accepted.
+- Before the proofs start: reading the command line, the file and its JSON, with its dates and
+  times.
 - After they stop: the wording of every line but the two totals, that each day, cancellation, warning
   and quote is shown, and the exit codes.
-- Which heading a minute goes under, against a slow, minute-by-minute model. Also which date a
-  warning is listed under, that one isn't given twice, and the order of quotes that tie.
-- That a roster which was accepted causes no crash. The lower-level functions, such as `paid_blocks`,
-  panic on travel to an unknown pool, and their proofs say nothing of such a call.
+- Which heading a minute goes under, against a slow, minute-by-minute model. Also that renaming the
+  pools changes nobody's pay, which date a warning is listed under, that one isn't given twice, and
+  the order of quotes that tie.
+- That a roster which was accepted causes no crash. The lower-level functions, such as `paid_blocks`
+  and `Schedule.statement`, panic on travel to an unknown pool, and their proofs say nothing of such
+  a call.
 - The built program, on 336,000 lessons. That takes under a second, and about 150 MB.
 
 Checked at run time: every number's range and every name in a roster, and that no sum overflows.
