@@ -90,8 +90,8 @@ Proved of the roster, once its JSON has been read:
 Proved of pay:
 - The time between two dates and times is counted exactly, by the calendar and the wall clock.
 - The changing around a paid lesson is paid, and so is the travel between two in a row on one date,
-  as far as there's time for it, even if other lessons end with the first or start with the second.
-  A lesson that runs on past the first's end, or starts before the second, takes its place.
+  as far as there's time for it. Two lessons are in a row if no other paid lesson, even a canceled
+  one, takes any of the time between them (see question 5 in NOTES.md).
 - A gap between two paid minutes is paid if it's no longer than the agreed length.
 - From the start of each call, every minute of the minimum call is paid.
 - No other minute is paid, and none is paid twice, over all the days of a statement. The order of
