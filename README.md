@@ -3,7 +3,7 @@
 A library that turns scattered swimming lessons into paid blocks, and `swimpay`, a small command
 that drives it. It pays short gaps, tops blocks up to a minimum call, adds a premium for long unpaid
 breaks, warns about too long in the water, and prices an extra lesson for each instructor.
-[NOTES.md](NOTES.md) has the finer rules, and the open questions about the agreement.
+[NOTES.md](NOTES.md) has the finer rules, and any open questions.
 
 ## The command
 
@@ -76,7 +76,7 @@ fn main() {
 
 The proofs cover any lessons and any agreement, whenever the call returns. They measure the code
 against plain definitions of the minutes that are owed (src/owed.stet) and of time in the water
-(src/water.stet), which follow today's answers to the open questions in NOTES.md.
+(src/water.stet), which follow the rules in NOTES.md.
 
 Proved of the roster, once its JSON has been read:
 - It isn't refused if its names match, no pool, trip or instructor is listed twice, each trip joins
@@ -91,7 +91,7 @@ Proved of pay:
 - The time between two dates and times is counted exactly, by the calendar and the wall clock.
 - The changing around a paid lesson is paid, and so is the travel between two in a row on one date,
   as far as there's time for it. Two lessons are in a row if no other paid lesson, even a canceled
-  one, takes any of the time between them (see question 5 in NOTES.md).
+  one, takes any of the time between them.
 - A gap between two paid minutes is paid if it's no longer than the agreed length.
 - From the start of each call, every minute of the minimum call is paid.
 - No other minute is paid, and none is paid twice, over all the days of a statement. The order of
