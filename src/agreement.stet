@@ -1,7 +1,8 @@
-// The terms that the supervisor supplies. A term that's left out is an error, and not a zero.
+// The terms that the supervisor supplies. A number that's left out is an error, and not a zero.
 import json { Json }
-import ./clock { Minutes }
-import ./lessons { Length }
+import time
+import ./clock { ClockTime, Minutes, Weekday }
+import ./lessons { Length, Name }
 
 pub type Money = Decimal(2)
 
@@ -17,6 +18,7 @@ pub data Agreement {
   required_notice_minutes: Count,  // A lesson that's canceled with less notice is paid.
   split_day: SplitDay,
   water: WaterLimits,
+  higher_rates: List<HigherRate> = [],
 }
 
 pub Agreement is Json
@@ -35,6 +37,24 @@ pub data WaterLimits {
   rest_minutes: Length,  // It takes this long between lessons to end a stretch.
   max_daily_minutes: Minutes,
 }
+
+// A share of the instructor's hourly rate.
+pub type Percent = Int where 101 <= it <= 1000
+
+pub type Weekdays = List<Weekday> where not it.is_empty(), "can't be empty"
+pub type Dates = List<time.Date> where not it.is_empty(), "can't be empty"
+
+// Covers each minute that meets all the conditions that are given.
+pub data HigherRate {
+  name: Name,
+  percent: Percent,
+  days: Weekdays? = none,
+  dates: Dates? = none,
+  from: ClockTime? = none,
+  until: ClockTime? = none,  // If this is earlier than `from`, the hours wrap round midnight.
+}
+  where (from is none) == (until is none), "needs both from and until, or neither",
+    from is none or from != until, "from and until can't be the same time"
 
 pub fn Changing.total(self) -> Int { @before_minutes + @after_minutes }
 

@@ -1,4 +1,5 @@
 // Wall-clock time, to the minute.
+import json { Json }
 import time
 
 pub const minutes_per_day = 1440
@@ -62,4 +63,18 @@ pub proof fn instants_count_minutes(
 // Returns what the clock shows at an instant.
 pub fn time_at(at: Instant) -> ClockTime {
   ClockTime { since_midnight: at.floor_mod(minutes_per_day) }
+}
+
+// Changing or a top-up can reach outside the years 0 to 9999, where there's no date.
+pub fn date_at(at: Instant) -> time.Date? {
+  time.Date.from_day_number(try time.DayNumber.of(at.floor_div(minutes_per_day)))
+}
+
+pub type Weekday = mon | tue | wed | thu | fri | sat | sun
+
+pub Weekday is Json { casing = :pascal }
+
+// Instants are counted from a Thursday.
+pub fn weekday_at(at: Instant) -> Weekday {
+  Weekday.all[(at.floor_div(minutes_per_day) + Int(Weekday.thu)).floor_mod(7)]
 }

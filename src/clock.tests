@@ -11,3 +11,13 @@ test "what isn't a time of day is refused" {
 test "an instant keeps its time of day, even before 1970" (date: time.Date, at: ClockTime) {
   expect time_at(instant(date, at)) == at
 }
+
+test "an instant keeps its date and its day of the week" (date: time.Date, at: ClockTime) {
+  expect date_at(instant(date, at)) == date
+  expect Int(weekday_at(instant(date, at))) + 1 == date.weekday()
+}
+
+test "the minute before the calendar begins has a day of the week, but no date" {
+  first = instant(time.Date { year: 0, month: 1, day: 1 }, ClockTime { since_midnight: 0 })
+  expect date_at(first - 1) is none and weekday_at(first - 1) == :fri
+}

@@ -5,11 +5,13 @@ import ./blocks { Block, paid_blocks }
 import ./bookings { Booking, paid_lessons }
 import ./dates
 import ./pools { Pools }
+import ./rates { Rate, minutes_by_rate, rates_of }
 
 pub data Day {
   date: time.Date,
   blocks: List<Block>,
   paid_minutes: Int,
+  minutes_by_rate: List<Int>,  // One number for each of `rates_of(agreement)`.
   wages: Money,
   premium_count: Int,
   premiums: Money,
@@ -48,13 +50,14 @@ pub fn paid_days(
 
   blocks = paid_blocks(paid_lessons(bookings, agreement), agreement, pools)
   runs = blocks.chunks_by(block => block.date)
-  days = runs.map(run => price_day(run, hourly_rate, agreement.split_day))
+  rates = rates_of(agreement)
+  days = runs.map(run => price_day(run, hourly_rate, rates, agreement.split_day))
   proof dates.runs_are_whole_days(blocks, block => block.date)
   proof flat_map_same(days, day => day.blocks, runs, run => run)
   days
 }
 
-fn price_day(blocks: [Block], hourly_rate: Price, split_day: SplitDay) -> Day {
+fn price_day(blocks: [Block], hourly_rate: Price, rates: [Rate], split_day: SplitDay) -> Day {
   require not blocks.is_empty()
   require every block in blocks { block.start <= block.paid_end }
 
@@ -62,20 +65,26 @@ fn price_day(blocks: [Block], hourly_rate: Price, split_day: SplitDay) -> Day {
   claim is_priced(result, hourly_rate, split_day)
 
   paid_minutes = blocks.sum(block => block.paid_end - block.start)
+  minutes = minutes_by_rate(blocks, rates)
   premium_count = count_premiums(blocks, split_day)
   Day {
     date: blocks[0].date,
     blocks,
     paid_minutes,
-    wages: wages_for(paid_minutes, hourly_rate),
+    minutes_by_rate: minutes,
+    wages: wages_for(minutes, rates, hourly_rate),
     premium_count,
     premiums: split_day.premium * premium_count,
   }
 }
 
 // Rounds to the nearest cent, and half a cent goes to the instructor.
-fn wages_for(minutes: Int, hourly_rate: Price) -> Money {
-  Money.units((hourly_rate.units * minutes + 30) / 60)
+fn wages_for(minutes: [Int], rates: [Rate], hourly_rate: Price) -> Money {
+  var percent_minutes = 0
+  for index, rate in rates { percent_minutes += minutes[index] * rate.percent() }
+
+  // For a block that lasts for years, the product is too large for an Int.
+  Money.units(Int((i128(hourly_rate.units) * percent_minutes + 3000) / 6000))
 }
 
 spec fn long_breaks_in(blocks: [Block], longest_short: Int) -> Int {

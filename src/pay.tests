@@ -1,6 +1,6 @@
 import ./lessons { Lesson }
 import ./pools { Trip }
-import ./samples { Draft, Place, Tens, canceled, date, lesson, taught, terms, town }
+import ./samples { Draft, Place, Tens, canceled, date, hours, lesson, rate, taught, terms, town }
 
 fn days_of(lessons: [Lesson], agreement: Agreement = terms()) -> List<Day> {
   paid_days(taught(lessons), 24, agreement, town())
@@ -39,11 +39,32 @@ test "the night between two days earns no premium" {
 }
 
 test "wages are rounded once a day, to the nearest cent" {
-  expect wages_for(1, 0.29) == 0 and wages_for(1, 0.30) == 0.01
+  expect wages_for([1], [:ordinary], 0.29) == 0 and wages_for([1], [:ordinary], 0.30) == 0.01
 
   // Each of these blocks alone comes to 20.1868, which would round up twice to 40.38.
   lessons = [lesson("07:00", 121), lesson("10:00", 121)]
   expect paid_days(taught(lessons), 10.01, terms(), town())[0].wages == 40.37
+}
+
+test "wages at several rates are still rounded just once" {
+  // The two hours come to 10.01 × 1.25 = 12.5125 and 10.01 × 1.33 = 13.3133.
+  agreement = Agreement { ..terms(), higher_rates: [rate(125), hours("08:00", "09:00", 133)] }
+  expect paid_days(taught([lesson("07:00")]), 10.01, agreement, town())[0].wages == 25.83
+}
+
+test "a higher rate raises every kind of paid minute, but not the premium" {
+  bookings = [Booking { lesson: lesson("07:00") }, canceled(lesson("16:00", pool: "School"), 0)]
+  agreement = Agreement { ..terms(changing: 10), higher_rates: [rate(200)] }
+  [day] = paid_days(bookings, 24, agreement, town()) else panic("not one day")
+  expect day.minutes_by_rate == [0, 240] and day.wages == 192 and day.premiums == 12.50
+}
+
+test "a minute on another date has that date's rate, and is paid on its block's day" {
+  var agreement = Agreement { ..terms(changing: 10), higher_rates: [rate(200)] }
+  agreement.higher_rates[0].days = [:sun]
+  days = days_of([lesson("23:40", day: 16), lesson("00:05", day: 25)], agreement)
+  expect days.map(day => "{day.date} {day.minutes_by_rate} {day.wages}")
+    == ["2027-01-16 [30, 90] 84.00", "2027-01-25 [115, 5] 50.00"]
 }
 
 // The middle lesson joins the other two, and brings travel there and back.

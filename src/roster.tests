@@ -41,3 +41,44 @@ test "a misspelled, missing or out-of-range value is refused" {
   )
   expect edited(from, to) fails json.Error { .. }
 }
+
+fn with_terms(terms: Str) -> Roster { edited(`"water":`, terms + `, "water":`) }
+
+// Returns what the supervisor is told.
+fn refusal_of(terms: Str) -> Text {
+  _ = with_terms(terms) catch e { return "{e}" }
+  "accepted"
+}
+
+test "a higher rate is read with all its conditions" {
+  week = with_terms(
+    `"higher_rates": [{"name": "gala", "percent": 200, "days": ["Mon", "Sun"],`
+      + `"dates": ["2027-01-11"], "from": "16:00", "until": "07:00"}]`
+  )
+  expect week.statements()[0].days[0].minutes_by_rate == [140, 140]
+}
+
+test "a bad higher rate is refused, saying what's wrong" {
+  (fields, message) = each(
+    (`"percent": 100`, `.percent": must be 101 to 1000`),
+    (`"percent": 1001`, `.percent": must be 101 to 1000`),
+    (`"percent": 125.5`, `.percent": must be a whole number`),
+    (`"percent": 101, "days": []`, `.days": can't be empty`),
+    (`"percent": 101, "days": ["mon"]`, `.days[0]": must be Mon, Tue, Wed, Thu, Fri, Sat or Sun`),
+    (`"percent": 101, "dates": []`, `.dates": can't be empty`),
+    (`"percent": 101, "dates": ["2027-02-29"]`, `.dates[0]": must be a date, such as 2026-01-02`),
+    (`"percent": 101, "from": "19:00"`, `": needs both from and until, or neither`),
+    (`"percent": 101, "until": "07:00"`, `": needs both from and until, or neither`),
+    (
+      `"percent": 101, "from": "7:00", "until": "07:00"`,
+      `": from and until can't be the same time`,
+    ),
+    (
+      `"percent": 101, "from": "19:00", "until": "24:00"`,
+      `.until": must be a time from 00:00 to 23:59`,
+    ),
+    (`"percent": 101, "day": ["Mon"]`, `": line 8: day isn't allowed here. Did you mean days?`),
+  )
+  expect refusal_of(`"higher_rates": [{"name": "late", ` + fields + "}]")
+    == `"agreement.higher_rates[0]` + message
+}

@@ -1,6 +1,6 @@
 // Short ways for tests to write their values.
 import time
-import ./agreement { Agreement, Changing, SplitDay, WaterLimits }
+import ./agreement { Agreement, Changing, HigherRate, SplitDay, WaterLimits }
 import ./bookings { Booking }
 import ./clock { ClockTime, Instant }
 import ./lessons { Lesson }
@@ -31,6 +31,12 @@ pub fn terms(changing: Int = 0) -> Agreement {
     split_day: SplitDay { break_over_minutes: 180, premium: 12.50, max_per_day: none },
     water: WaterLimits { max_stretch_minutes: 120, rest_minutes: 15, max_daily_minutes: 240 },
   }
+}
+
+pub fn rate(percent: Int) -> HigherRate { HigherRate { name: "special", percent } }
+
+pub fn hours(from: Str, until: Str, percent: Int = 125) -> HigherRate {
+  HigherRate { ..rate(percent), from: clock_time(from), until: clock_time(until) }
 }
 
 // The Lido and its Annex are on one site, and the School is across town.

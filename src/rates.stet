@@ -1,0 +1,75 @@
+// Finds the rate at which each paid minute is paid.
+import ./agreement { Agreement, HigherRate }
+import ./blocks { Block }
+import ./clock { Instant, minutes_per_day }
+
+pub type Rate = ordinary | higher(HigherRate)
+
+pub fn Rate.percent(self) -> Int {
+  match self {
+    :ordinary => 100
+    :higher(higher) => higher.percent
+  }
+}
+
+// Returns the agreement's rates in the order in which they're shown, which also settles ties.
+pub fn rates_of(agreement: Agreement) -> List<Rate> {
+  var rates: List<Rate> = [:ordinary]
+  for higher in agreement.higher_rates { rates.push(:higher(higher)) }
+  rates
+}
+
+// Returns how many of a day's minutes are paid at each of the rates.
+pub fn minutes_by_rate(day: [Block], rates: [Rate]) -> List<Int> {
+  var minutes = List.filled(rates.size, 0)
+  for block in day {
+    var at = block.start
+    while at < block.paid_end {
+      (index, until) = highest_rate(rates, at, block.paid_end)
+      minutes[index] += until - at
+      at = until
+    }
+  }
+
+  minutes
+}
+
+// Returns the position of the rate that's paid from `at`, and an instant up to which it lasts.
+fn highest_rate(rates: [Rate], at: Instant, end: Instant) -> (Int, Instant) {
+  var highest = 0, until = end
+  for index in 1..rates.size {
+    coverage = rates[index].coverage(at)
+    if coverage.is_covered and rates[index].percent() > rates[highest].percent() { highest = index }
+    until = min(until, coverage.until)
+  }
+
+  (highest, until)
+}
+
+// Whether a rate covers a minute. The answer is the same for each later minute before `until`.
+data Coverage { is_covered: Bool, until: Instant }
+
+fn Rate.coverage(self, at: Instant) -> Coverage {
+  match self {
+    :ordinary => Coverage { is_covered: true, until: Int.max_value() }
+    :higher(higher) => higher_coverage(higher, at)
+  }
+}
+
+fn higher_coverage(rate: HigherRate, at: Instant) -> Coverage {
+  now = clock.time_at(at).since_midnight
+  from = rate.from?.since_midnight else 0
+  until = rate.until?.since_midnight else minutes_per_day
+  is_in_hours = if from < until { from <= now < until } else { now >= from or now < until }
+  next_change = min(
+    if now < from { from } else { minutes_per_day },
+    if now < until { until } else { minutes_per_day },
+  )
+
+  Coverage { is_covered: is_in_hours and covers_day(rate, at), until: at - now + next_change }
+}
+
+fn covers_day(rate: HigherRate, at: Instant) -> Bool {
+  (rate.days is not some(days) or days.has(clock.weekday_at(at)))
+    and (rate.dates is not some(dates) or (clock.date_at(at) is some(date) and dates.has(date)))
+}
