@@ -41,12 +41,15 @@ pub data WaterLimits {
 // A share of the instructor's hourly rate.
 pub type Percent = Int where 101 <= it <= 1000
 
+pub type RateName = Name
+  where it != "ordinary" and it != "overtime", "can't be \"ordinary\" or \"overtime\""
+
 pub type Weekdays = List<Weekday> where not it.is_empty(), "can't be empty"
 pub type Dates = List<time.Date> where not it.is_empty(), "can't be empty"
 
 // Covers each minute that meets all the conditions that are given.
 pub data HigherRate {
-  name: Name,
+  name: RateName,
   percent: Percent,
   days: Weekdays? = none,
   dates: Dates? = none,

@@ -1,4 +1,5 @@
 // These tests run the real main on a simulated machine.
+import json
 import server/scenarios { CommandResult, run_command }
 import ./samples { example_json }
 
@@ -90,4 +91,78 @@ test "a damaged roster is paid or refused, and never crashes" (position: u16, ne
   if new_byte is some(byte) { source[index] = byte } else { source.truncate(index) }
   loaded = Roster.from_json(source) catch _ { return }
   expect report.statements_text(loaded.statements(), loaded.agreement).contains("Total pay")
+}
+
+// Returns a roster with the example's agreement and pools, and some more terms.
+fn roster_json(terms: [Str], instructors: [(Str, Str)], lessons: [Text]) -> Text {
+  example = example_json().replace(`"water":`, terms.join(", ") + `, "water":`)
+  (start, _) = example.cut_text(`"instructors"`)
+  people =
+    instructors.map(((name, rate)) => "\{\"name\": {json.quote(name)}, \"hourly_rate\": {rate}}")
+  "{start}\"instructors\": [{people.join(", ")}], \"lessons\": [{lessons.join(", ")}]}"
+}
+
+fn entry(
+  day: Int,
+  start: Str,
+  minutes: Int,
+  who: Str = "Ana",
+  pool: Str = "Lido",
+  notice: Int? = none,
+) -> Text {
+  when = "\"date\": \"{samples.date(day)}\", \"start\": \"{start}\", \"minutes\": {minutes}"
+  canceled = if notice is some(given) {
+    ", \"canceled\": \{\"notice_minutes\": {given}}"
+  } else {
+    ""
+  }
+
+  "\{\"instructor\": {json.quote(who)}, {when}, \"pool\": \"{pool}\"{canceled}}"
+}
+
+fn higher_rates(rates: [Str]) -> Text { "\"higher_rates\": [{rates.join(", ")}]" }
+
+const evening = `{"name": "evening", "percent": 125, "from": "19:00", "until": "07:00"}`
+const weekend = `{"name": "weekend", "percent": 150, "days": ["Sat", "Sun"]}`
+const holiday = `{"name": "holiday", "percent": 200, "dates": ["2027-01-26"]}`
+
+test "pay shows the rates of each day that isn't all ordinary" with scenarios {
+  lessons = [
+    entry(11, "07:00", 30),
+    entry(11, "18:30", 30, pool: "School"),
+    entry(12, "10:00", 60),
+    entry(16, "18:00", 90, notice: 60),
+    entry(26, "18:30", 60),
+  ]
+  input = roster_json([higher_rates([evening, weekend, holiday])], [("Ana", "24")], lessons)
+  stdout = """
+    Ana, at 24.00 an hour
+      2027-01-11: 103.00 for 240 min + 12.50 for 1 long break = 115.50
+        06:50-08:50 at Lido: lessons 30, changing 20, top-up 70
+        18:00-20:00 at School: lessons 30, changing 20, travel 20, top-up 50
+        Rates: ordinary 170, evening 70 at 125%
+      2027-01-12: 48.00 for 120 min
+        09:50-11:50 at Lido: lessons 60, changing 20, top-up 40
+      2027-01-16: 72.00 for 120 min
+        17:50-19:50 at Lido: lessons 90, changing 20, top-up 10
+        Rates: weekend 120 at 150%
+      2027-01-26: 96.00 for 120 min
+        18:20-20:20 at Lido: lessons 60, changing 20, top-up 40
+        Rates: holiday 120 at 200%
+      Canceled: 2027-01-16: 18:00-19:30 at Lido, too late, so paid
+      Pay: 331.50
+
+    Total pay: 331.50
+
+    """
+  with_tool(() => {
+    expect run_command("pay -", input: input) == CommandResult { stdout }
+  })
+}
+
+test "a roster that lists a rate twice exits with 1" with scenarios {
+  input = roster_json([higher_rates([evening, weekend.replace("weekend", "evening")])], [], [])
+  with_tool(() => {
+    expect run_command("pay -", input: input) == refusal(1, `the rate "evening" is listed twice`)
+  })
 }

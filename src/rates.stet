@@ -5,6 +5,13 @@ import ./clock { Instant, minutes_per_day }
 
 pub type Rate = ordinary | higher(HigherRate)
 
+pub fn Rate.name(self) -> Str {
+  match self {
+    :ordinary => "ordinary"
+    :higher(higher) => higher.name
+  }
+}
+
 pub fn Rate.percent(self) -> Int {
   match self {
     :ordinary => 100

@@ -8,6 +8,7 @@ import ./clock { Instant }
 import ./lessons { Lesson }
 import ./pay { Day }
 import ./quotes { Quote }
+import ./rates { Rate, rates_of }
 import ./roster { Statement }
 import ./warnings { Warning }
 
@@ -37,10 +38,14 @@ fn statement_text(statement: Statement, agreement: Agreement) -> Text {
 
   var out = ""
   instructor = statement.instructor
+  rates = rates_of(agreement)
   add_line(edit out, "{instructor.name}, at {instructor.hourly_rate} an hour")
   for day in statement.days {
     add_line(edit out, "  {day_text(day)}")
     for block in day.blocks { add_line(edit out, "    {block_text(block)}") }
+    if day.minutes_by_rate[0] < day.paid_minutes {
+      add_line(edit out, "    Rates: {rates_text(day, rates)}")
+    }
   }
 
   for booking in statement.cancellations {
@@ -99,6 +104,18 @@ fn block_text(block: Block) -> Text {
   var pools = block.lessons.map(lesson => lesson.pool)
   pools.dedup()
   "{span_text(block.date, block.start, block.paid_end)} at {pools.join(", then ")}: {parts.join(", ")}"
+}
+
+fn rates_text(day: Day, rates: [Rate]) -> Text {
+  var parts = List<Text>()
+  for index, rate in rates {
+    minutes = day.minutes_by_rate[index]
+    if minutes == 0 { continue }
+    percent = if rate is :ordinary { "" } else { " at {rate.percent()}%" }
+    parts.push("{rate.name()} {minutes}{percent}")
+  }
+
+  parts.join(", ")
 }
 
 fn cancellation_text(booking: Booking, agreement: Agreement) -> Text {

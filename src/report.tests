@@ -1,4 +1,4 @@
-import ./agreement { WaterLimits }
+import ./agreement { HigherRate, WaterLimits }
 import ./blocks { paid_blocks }
 import ./roster { Instructor, Roster, Schedule }
 import ./samples { canceled, date, example_json, lesson, taught, terms, town }
@@ -35,6 +35,16 @@ test "an instructor's or a pool's name adds no line to the statements or the quo
     == statements_text(plain.statements(), terms()).lines().size
   expect quotes_text(quotes.quote_extra(forged, extra), terms()).lines().size
     == quotes_text(quotes.quote_extra(plain, extra), terms()).lines().size
+}
+
+test "a rate's name adds no line to a statement" {
+  forged = HigherRate { name: "late\n  Pay: 999", percent: 125 }
+  agreement = Agreement { ..terms(), higher_rates: [forged] }
+  instructor = Instructor { name: "Ana", hourly_rate: 24 }
+  statement =
+    Schedule { instructor, bookings: taught([lesson("07:00")]) }.statement(agreement, town())
+  expect statement_text(statement, agreement).lines()[3]
+    == "    Rates: late\u{fffd}  Pay: 999 120 at 125%"
 }
 
 test "a statement shows every day, cancellation and warning, in order" {

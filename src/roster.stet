@@ -1,7 +1,7 @@
 // The library's front door: a checked roster, and a pay statement for each of its instructors.
 import json { Json }
 import time
-import ./agreement { Agreement, Count, Money, Price }
+import ./agreement { Agreement, Count, HigherRate, Money, Price }
 import ./bookings { Booking }
 import ./clock { ClockTime }
 import ./lessons { Length, Lesson, Name }
@@ -35,6 +35,7 @@ pub data Cancellation { notice_minutes: Count }
 
 // Lessons are numbered from 1, in the order given.
 pub type Problem =
+  | repeated_rate(Text)
   | repeated_instructor(Text)
   | unknown_instructor(lesson: Int, name: Text)
   | unknown_pool(lesson: Int, name: Text)
@@ -42,6 +43,7 @@ pub type Problem =
 pub Problem is Shown {
   fn text(self) -> Text {
     match self {
+      :repeated_rate(name) => "the rate \"{name}\" is listed twice"
       :repeated_instructor(name) => "the instructor \"{name}\" is listed twice"
       :unknown_instructor(lesson, name) =>
         "lesson {lesson}: \"{name}\" isn't one of the instructors"
@@ -95,10 +97,31 @@ spec fn names_match(input: Input) -> Bool {
     }
 }
 
+spec fn have_different_names(rates: [HigherRate]) -> Bool {
+  every j in 0..rates.size {
+    every i in 0..j { rates[i].name != rates[j].name }
+  }
+}
+
+fn check_rate_names(rates: [HigherRate]) {
+  claim succeeds == have_different_names(rates)
+
+  var names = Set<Text>()
+  for rate in rates {
+    if names.has(rate.name) { fail Problem.repeated_rate(rate.name) }
+    names.add(rate.name)
+  }
+}
+
 pub fn Roster.new(input: Input) -> Roster {
   // A good roster is never refused.
-  claim if are_complete(input.pools, input.travel) and names_match(input) { succeeds }
+  claim if are_complete(input.pools, input.travel)
+      and names_match(input)
+      and have_different_names(input.agreement.higher_rates) {
+    succeeds
+  }
 
+  claim if succeeds { have_different_names(input.agreement.higher_rates) }
   claim if succeeds { result.agreement == input.agreement }
   claim if succeeds { identical(result.pools, Pools(input.pools, input.travel)) }
   claim if succeeds {
@@ -119,6 +142,7 @@ pub fn Roster.new(input: Input) -> Roster {
     }
   }
 
+  check_rate_names(input.agreement.higher_rates)
   pools = Pools(input.pools, input.travel)
   var schedules = Map<Text, Schedule>()
   for index, instructor in input.instructors {

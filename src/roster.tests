@@ -82,3 +82,17 @@ test "a bad higher rate is refused, saying what's wrong" {
   expect refusal_of(`"higher_rates": [{"name": "late", ` + fields + "}]")
     == `"agreement.higher_rates[0]` + message
 }
+
+fn rates_named(first: Str, second: Str) -> Text {
+  rates = [first, second].map(name => "\{\"name\": \"{name}\", \"percent\": 1000}")
+  "\"higher_rates\": [{rates.join(", ")}]"
+}
+
+test "a rate's name that's blank, repeated or one of the program's own is refused" {
+  second_name = `"agreement.higher_rates[1].name": `
+  expect refusal_of(rates_named("late", " ")) == second_name + "can't be blank"
+  expect refusal_of(rates_named("late", each("ordinary", "overtime")))
+    == second_name + `can't be "ordinary" or "overtime"`
+  expect refusal_of(rates_named("late", "late")) == `the rate "late" is listed twice`
+  expect refusal_of(rates_named("late", "Late")) == "accepted"
+}
