@@ -19,6 +19,7 @@ pub data Agreement {
   split_day: SplitDay,
   water: WaterLimits,
   higher_rates: List<HigherRate> = [],
+  overtime: Overtime? = none,
 }
 
 pub Agreement is Json
@@ -58,6 +59,15 @@ pub data HigherRate {
 }
   where (from is none) == (until is none), "needs both from and until, or neither",
     from is none or from != until, "from and until can't be the same time"
+
+// Covers the paid minutes of a week after the first `after_minutes`.
+pub data Overtime {
+  after_minutes: MinutesOfWeek,
+  percent: Percent,
+  week_starts: Weekday,  // Each week begins at 00:00 on this day.
+}
+
+pub type MinutesOfWeek = Int where 0 <= it <= clock.minutes_per_week
 
 pub fn Changing.total(self) -> Int { @before_minutes + @after_minutes }
 

@@ -3,6 +3,7 @@ import json { Json }
 import time
 
 pub const minutes_per_day = 1440
+pub const minutes_per_week = 7 * minutes_per_day
 
 // A length of time within a day.
 pub type Minutes = Int where 0 <= it <= minutes_per_day
@@ -77,4 +78,9 @@ pub Weekday is Json { casing = :pascal }
 // Instants are counted from a Thursday.
 pub fn weekday_at(at: Instant) -> Weekday {
   Weekday.all[(at.floor_div(minutes_per_day) + Int(Weekday.thu)).floor_mod(7)]
+}
+
+// Returns the last 00:00 on `first_day` that isn't after `at`.
+pub fn week_start(at: Instant, first_day: Weekday) -> Instant {
+  at - (at + (Int(Weekday.thu) - Int(first_day)) * minutes_per_day).floor_mod(minutes_per_week)
 }

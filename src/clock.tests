@@ -21,3 +21,13 @@ test "the minute before the calendar begins has a day of the week, but no date" 
   first = instant(time.Date { year: 0, month: 1, day: 1 }, ClockTime { since_midnight: 0 })
   expect date_at(first - 1) is none and weekday_at(first - 1) == :fri
 }
+
+test "a week starts at midnight on its first day, less than a week ago" (
+  date: time.Date,
+  at: ClockTime,
+  first_day: Weekday,
+) {
+  start = week_start(instant(date, at), first_day)
+  expect weekday_at(start) == first_day and time_at(start).since_midnight == 0
+  expect 0 <= instant(date, at) - start < 7 * 24 * 60
+}

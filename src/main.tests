@@ -1,7 +1,7 @@
 // These tests run the real main on a simulated machine.
 import json
 import server/scenarios { CommandResult, run_command }
-import ./samples { example_json }
+import ./samples { example_json, overtime_json }
 
 fn with_tool(scene: fn()) {
   scenarios.run(main, autostart: false, files: [("roster.json", example_json())], scene)
@@ -94,7 +94,7 @@ test "a damaged roster is paid or refused, and never crashes" (position: u16, ne
 }
 
 // Returns a roster with the example's agreement and pools, and some more terms.
-fn roster_json(terms: [Str], instructors: [(Str, Str)], lessons: [Text]) -> Text {
+fn roster_json(terms: [Text], instructors: [(Str, Str)], lessons: [Text]) -> Text {
   example = example_json().replace(`"water":`, terms.join(", ") + `, "water":`)
   (start, _) = example.cut_text(`"instructors"`)
   people =
@@ -164,5 +164,91 @@ test "a roster that lists a rate twice exits with 1" with scenarios {
   input = roster_json([higher_rates([evening, weekend.replace("weekend", "evening")])], [], [])
   with_tool(() => {
     expect run_command("pay -", input: input) == refusal(1, `the rate "evening" is listed twice`)
+  })
+}
+
+test "pay counts overtime through each week" with scenarios {
+  lessons = [
+    entry(11, "09:00", 120),
+    entry(12, "09:00", 30),
+    entry(13, "17:30", 120),
+    entry(16, "09:00", 60),
+    entry(18, "09:00", 60),
+  ]
+  terms = [higher_rates([evening, weekend]), overtime_json(300, 150, "Mon")]
+  input = roster_json(terms, [("Ana", "24")], lessons)
+  stdout = """
+    Ana, at 24.00 an hour
+      2027-01-11: 56.00 for 140 min
+        08:50-11:10 at Lido: lessons 120, changing 20
+      2027-01-12: 48.00 for 120 min
+        08:50-10:50 at Lido: lessons 30, changing 20, top-up 70
+      2027-01-13: 76.00 for 140 min
+        17:20-19:40 at Lido: lessons 120, changing 20
+        Rates: ordinary 40, overtime 100 at 150%
+      2027-01-16: 72.00 for 120 min
+        08:50-10:50 at Lido: lessons 60, changing 20, top-up 40
+        Rates: weekend 120 at 150%
+      2027-01-18: 48.00 for 120 min
+        08:50-10:50 at Lido: lessons 60, changing 20, top-up 40
+      Pay: 300.00
+
+    Total pay: 300.00
+
+    """
+  with_tool(() => {
+    expect run_command("pay -", input: input) == CommandResult { stdout }
+  })
+}
+
+test "pay splits a block between two weeks, and rounds each day once" with scenarios {
+  rates = higher_rates([
+    `{"name": "Friday morning", "percent": 133, "days": ["Fri"], "from": "06:00", "until": "09:07"}`,
+    `{"name": "Sunday", "percent": 125, "days": ["Sun"]}`,
+  ])
+  lessons = [entry(15, "09:00", 60), entry(17, "23:10", 30), entry(18, "09:00", 45)]
+  input = roster_json([rates, overtime_json(150, 150, "Mon")], [("Ana", "21.37")], lessons)
+  stdout = """
+    Ana, at 21.37 an hour
+      2027-01-15: 44.74 for 120 min
+        08:50-10:50 at Lido: lessons 60, changing 20, top-up 40
+        Rates: ordinary 103, Friday morning 17 at 133%
+      2027-01-17: 50.75 for 120 min
+        23:00-01:00(+1d) at Lido: lessons 30, changing 20, top-up 70
+        Rates: ordinary 60, Sunday 30 at 125%, overtime 30 at 150%
+      2027-01-18: 48.08 for 120 min
+        08:50-10:50 at Lido: lessons 45, changing 20, top-up 55
+        Rates: ordinary 90, overtime 30 at 150%
+      Pay: 143.57
+
+    Total pay: 143.57
+
+    """
+  with_tool(() => {
+    expect run_command("pay -", input: input) == CommandResult { stdout }
+  })
+}
+
+test "a quote includes the overtime that it pushes onto later days" with scenarios {
+  input = roster_json(
+    [higher_rates([evening]), overtime_json(300, 150, "Mon")],
+    [("Ana", "24"), ("Ben", "21.5"), ("Cleo", "22")],
+    [
+      entry(11, "09:00", 120, "Ben"),
+      entry(15, "09:00", 120, "Ben"),
+      entry(15, "09:00", 120, "Cleo"),
+    ],
+  )
+  stdout = """
+    Cleo: 45.83, for 120 more paid min
+    Ana: 50.00, for 120 more paid min
+    Ben: 62.70, for 120 more paid min
+
+    """
+  with_tool(() => {
+    expect run_command(
+      "quote - --date 2027-01-12 --start 17:30 --minutes 30 --pool Lido",
+      input: input,
+    ) == CommandResult { stdout }
   })
 }

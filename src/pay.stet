@@ -51,13 +51,19 @@ pub fn paid_days(
   blocks = paid_blocks(paid_lessons(bookings, agreement), agreement, pools)
   runs = blocks.chunks_by(block => block.date)
   rates = rates_of(agreement)
-  days = runs.map(run => price_day(run, hourly_rate, rates, agreement.split_day))
+  days = runs.map(run => price_day(run, blocks, hourly_rate, rates, agreement.split_day))
   proof dates.runs_are_whole_days(blocks, block => block.date)
   proof flat_map_same(days, day => day.blocks, runs, run => run)
   days
 }
 
-fn price_day(blocks: [Block], hourly_rate: Price, rates: [Rate], split_day: SplitDay) -> Day {
+fn price_day(
+  blocks: [Block],
+  all_blocks: [Block],
+  hourly_rate: Price,
+  rates: [Rate],
+  split_day: SplitDay,
+) -> Day {
   require not blocks.is_empty()
   require every block in blocks { block.start <= block.paid_end }
 
@@ -65,7 +71,7 @@ fn price_day(blocks: [Block], hourly_rate: Price, rates: [Rate], split_day: Spli
   claim is_priced(result, hourly_rate, split_day)
 
   paid_minutes = blocks.sum(block => block.paid_end - block.start)
-  minutes = minutes_by_rate(blocks, rates)
+  minutes = minutes_by_rate(blocks, all_blocks, rates)
   premium_count = count_premiums(blocks, split_day)
   Day {
     date: blocks[0].date,

@@ -78,7 +78,8 @@ pub fn quote_extra(roster: Roster, extra: Lesson) -> List<Quote> {
   quotes.sorted_by(each_quote => (not each_quote.new_warnings.is_empty(), each_quote.cost.units))
 }
 
-// This compares whole statements, since a lesson near midnight can change another day's pay too.
+// This compares whole statements, since a lesson can change another day's pay too, by being near
+// midnight or by pushing that day into overtime.
 fn quote(schedule: Schedule, extra: Lesson, agreement: Agreement, pools: Pools) -> Quote {
   spec now = schedule.statement(agreement, pools)
   spec with_extra = Schedule {

@@ -1,4 +1,4 @@
-import ./samples { canceled, example_json, lesson }
+import ./samples { canceled, example_json, lesson, overtime_json }
 
 fn edited(from: Str, to: Str) -> Roster { Roster.from_json(example_json().replace(from, to)) }
 
@@ -95,4 +95,16 @@ test "a rate's name that's blank, repeated or one of the program's own is refuse
     == second_name + `can't be "ordinary" or "overtime"`
   expect refusal_of(rates_named("late", "late")) == `the rate "late" is listed twice`
   expect refusal_of(rates_named("late", "Late")) == "accepted"
+}
+
+test "bad overtime is refused, saying what's wrong" {
+  field = `"agreement.overtime.`
+  expect refusal_of(overtime_json(each(0, 10_080), each(101, 1000), "Sun")) == "accepted"
+  expect refusal_of(overtime_json(each(-1, 10_081), 150, "Mon"))
+    == field + `after_minutes": must be 0 to 10080`
+  expect refusal_of(overtime_json(0, each(100, 1001), "Mon"))
+    == field + `percent": must be 101 to 1000`
+  expect refusal_of(overtime_json(0, 150, "Monday"))
+    == field + `week_starts": must be Mon, Tue, Wed, Thu, Fri, Sat or Sun`
+  expect refusal_of(`"overtime": {"after_minutes": 0, "percent": 150}`).contains("week_starts")
 }

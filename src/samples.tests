@@ -98,3 +98,8 @@ pub fn minutes_in_water(lessons: [Lesson]) -> Set<Int> {
 const example_bytes: [u8] = embed "../examples/roster.json"
 
 pub fn example_json() -> Text { example_bytes.utf8() else panic("the example is text") }
+
+pub fn overtime_json(after_minutes: Int, percent: Int, week_starts: Str) -> Text {
+  fields = "\"after_minutes\": {after_minutes}, \"percent\": {percent}"
+  "\"overtime\": \{{fields}, \"week_starts\": \"{week_starts}\"}"
+}
