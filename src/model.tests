@@ -1,8 +1,11 @@
-// Checks the blocks against a slow model, which labels every minute on a paper time sheet.
-import ./agreement { Agreement, Changing }
+// Checks the blocks and their pay against a slow model, which labels every minute on a paper time
+// sheet.
+import time
+import ./agreement { Agreement, Changing, HigherRate, Price }
 import ./blocks { Tally }
 import ./lessons { Lesson }
-import ./samples { Draft, Tens, terms, town }
+import ./samples { Draft, RatesDraft, Tens, taught, terms, town }
+import ./pay
 
 type Label = unpaid | lesson | changing | travel | gap | top_up
 
@@ -106,4 +109,81 @@ test "the blocks pay just the minutes on the time sheet, under the same headings
   expect sheet.all(label => label is :unpaid)
   expect paid.sum(block => block.lessons.size) == lessons.size
   expect blocks.paid_blocks(lessons.reversed(), agreement, town()) == paid
+}
+
+fn date_of(minute: Int) -> time.Date { samples.date(10 + minute / 1440) }
+
+fn meets(rate: HigherRate, minute: Int) -> Bool {
+  date = date_of(minute)
+  if rate.days is some(days) and not days.any(day => Int(day) + 1 == date.weekday()) {
+    return false
+  }
+
+  if rate.dates is some(dates) and not dates.has(date) { return false }
+  (some(from), some(until)) = (rate.from, rate.until) else return true
+
+  // Going forward round the clock from `from`, the minute comes before `until` does.
+  (minute - from.since_midnight).floor_mod(1440)
+    < (until.since_midnight - from.since_midnight).floor_mod(1440)
+}
+
+// A rate that covers a minute. The columns are ordinary, then each higher rate, then overtime.
+data Offer { column: Int, percent: Int }
+
+fn price_sheet(sheet: [Label], agreement: Agreement) -> List<Offer?> {
+  var prices = List<Offer?>(), paid_this_week = 0
+  for minute, label in sheet {
+    if agreement.overtime is some(overtime)
+        and minute % 1440 == 0
+        and date_of(minute).weekday() == Int(overtime.week_starts) + 1 {
+      paid_this_week = 0
+    }
+
+    if label is :unpaid {
+      prices.push(none)
+      continue
+    }
+
+    paid_this_week += 1
+    var offers: List<Offer> = [Offer { column: 0, percent: 100 }]
+    for index, rate in agreement.higher_rates {
+      if meets(rate, minute) {
+        offers.push(Offer { column: index + 1, percent: rate.percent })
+      }
+    }
+
+    if agreement.overtime is some(overtime) and paid_this_week > overtime.after_minutes {
+      offers.push(Offer { column: agreement.higher_rates.size + 1, percent: overtime.percent })
+    }
+
+    prices.push(offers.min_by(offer => (-offer.percent, offer.column)))
+  }
+
+  prices
+}
+
+test "each day is paid for its minutes on the time sheet, each at its own rate" (
+  drafts: List<Draft>,
+  rates: RatesDraft,
+  hourly_rate: Price,
+) {
+  lessons = drafts.map(draft => draft.lesson())
+  agreement = rates.terms()
+  prices = price_sheet(time_sheet(lessons, agreement), agreement)
+  origin = samples.at("00:00", day: 10)
+  columns = 1 + agreement.higher_rates.size + Int(agreement.overtime is not none)
+  for day in pay.paid_days(taught(lessons), hourly_rate, agreement, town()) {
+    var minutes = List.filled(columns, 0), exact = 0
+    for block in day.blocks {
+      for minute in block.start..block.paid_end {
+        price = prices[minute - origin] else panic("an unpaid minute is in a block")
+        minutes[price.column] += 1
+        exact += hourly_rate.units * price.percent
+      }
+    }
+
+    // The exact wages are in 6,000ths of a cent.
+    expect day.minutes_by_rate == minutes
+    expect day.wages.units == exact / 6000 + Int(exact % 6000 >= 3000)
+  }
 }

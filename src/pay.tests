@@ -1,6 +1,8 @@
 import ./lessons { Lesson }
 import ./pools { Trip }
-import ./samples { Draft, Place, Tens, canceled, date, hours, lesson, rate, taught, terms, town }
+import ./samples {
+  Draft, Place, RatesDraft, Tens, canceled, date, hours, lesson, rate, taught, terms, town,
+}
 
 fn days_of(lessons: [Lesson], agreement: Agreement = terms()) -> List<Day> {
   paid_days(taught(lessons), 24, agreement, town())
@@ -143,4 +145,28 @@ test "what the pools are called makes no difference to pay" (
   pay = pay_with_names(["A", "B", "C"], slots, trip_tens)
   expect pay_with_names(["C", "B", "A"], slots, trip_tens) == pay
   expect pay_with_names(["B", "C", "A"], slots, trip_tens) == pay
+}
+
+test "one more rate never lowers a day's wages, and changes nothing else" (
+  drafts: List<Draft>,
+  rates: RatesDraft,
+  dropped: u8,
+) {
+  var fewer = rates.terms()
+  index = Int(dropped) % (fewer.higher_rates.size + 1)
+  if index < fewer.higher_rates.size {
+    _ = fewer.higher_rates.remove(index)
+  } else {
+    fewer.overtime = none
+  }
+
+  lessons = drafts.map(draft => draft.lesson())
+  before = days_of(lessons, fewer)
+  after = days_of(lessons, rates.terms())
+  expect after.size == before.size
+  for i, day in after {
+    expect day.wages >= before[i].wages
+    expect Day { ..day, wages: before[i].wages, minutes_by_rate: before[i].minutes_by_rate }
+      == before[i]
+  }
 }

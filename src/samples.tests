@@ -1,8 +1,8 @@
 // Short ways for tests to write their values.
 import time
-import ./agreement { Agreement, Changing, HigherRate, SplitDay, WaterLimits }
+import ./agreement { Agreement, Changing, HigherRate, Overtime, SplitDay, WaterLimits }
 import ./bookings { Booking }
-import ./clock { ClockTime, Instant }
+import ./clock { ClockTime, Instant, Weekday }
 import ./lessons { Lesson }
 import ./pools { Pools, Trip }
 
@@ -81,6 +81,48 @@ pub fn Draft.lesson(self) -> Lesson {
     start: ClockTime { since_midnight: (@hour * 60 + @offset * 10 + @nudge) % 1440 },
     minutes: max(@length * 10, 1),
     pool: @place.pool,
+  }
+}
+
+// Generated rates have only four percents to choose from, so that they often tie.
+pub type Step = Int where 0 <= it <= 3
+
+fn percent_at(step: Step) -> Int { [101, 133, 150, 1000][step] }
+
+pub data RateDraft {
+  step: Step,
+  days: List<Weekday>,
+  days_after_tenth: List<Step>,
+  from: Hour,
+  until: Hour,
+  nudge: Nudge,
+}
+
+pub fn RateDraft.rate(self) -> HigherRate {
+  var made = rate(percent_at(@step))
+  if not @days.is_empty() { made.days = @days }
+  if not @days_after_tenth.is_empty() {
+    made.dates = @days_after_tenth.map(days => date(10 + days))
+  }
+
+  if @from == @until { return made }
+  from = ClockTime { since_midnight: @from * 60 + @nudge }
+  HigherRate { ..made, from, until: ClockTime { since_midnight: @until * 60 } }
+}
+
+pub data OvertimeDraft { after: Tens, nudge: Nudge, step: Step, week_starts: Weekday }
+
+pub data RatesDraft { higher: List<RateDraft>, overtime: OvertimeDraft? }
+
+pub fn RatesDraft.terms(self) -> Agreement {
+  Agreement {
+    ..terms(changing: 10),
+    higher_rates: @higher.map(draft => draft.rate()),
+    overtime: @overtime.map(draft => Overtime {
+      after_minutes: draft.after * 30 + draft.nudge,
+      percent: percent_at(draft.step),
+      week_starts: draft.week_starts,
+    }),
   }
 }
 
