@@ -5,6 +5,7 @@ import system
 import time
 import ./clock { ClockTime }
 import ./lessons { Length, Lesson, Name }
+import ./payroll { Period, payroll_for }
 import ./quotes { quote_extra }
 import ./report
 import ./roster { Roster }
@@ -13,8 +14,9 @@ import ./roster { Roster }
 data Options { command: Command }
 
 type Command =
-  | pay(roster: cli.FileOrDash)           // show each instructor's blocks, pay and warnings
-  | quote(roster: cli.FileOrDash, Extra)  // price an extra lesson for each instructor
+  | pay(roster: cli.FileOrDash)             // show each instructor's blocks, pay and warnings
+  | quote(roster: cli.FileOrDash, Extra)    // price an extra lesson for each instructor
+  | payroll(roster: cli.FileOrDash, Range)  // add up each instructor's pay for a period, as CSV
 
 data Extra {
   date: time.Date,   // the lesson's date, as in 2027-01-11
@@ -23,11 +25,18 @@ data Extra {
   pool: Name,        // one of the roster's pools
 }
 
+data Range {
+  from: time.Date,  // the period's first day, as in 2027-01-11
+  to: time.Date,    // its last day
+} where from <= to, "--from is after --to"
+
 Options is cli.Cli { command as "COMMAND" }
 
 Extra is cli.Cli {
   date as "--date DATE", start as "--start TIME", pool as "--pool NAME"
 }
+
+Range is cli.Cli { from as "--from DATE", to as "--to DATE" }
 
 type Failure = unreadable(Text) | refused(Text) | output_lost(Text)
 
@@ -55,6 +64,10 @@ fn run(command: Command) {
           and quote_extra(loaded, Lesson { date, start, minutes, pool }) returns offers
           and io.printed() == report.quotes_text(offers, loaded.agreement).bytes
       }
+      :payroll(file, range) => any load(from) returned loaded {
+        rows = payroll_for(loaded, Period { from: range.from, to: range.to })
+        from == file and io.printed() == report.payroll_csv(rows, loaded.agreement).bytes
+      }
     }
   }
 
@@ -70,6 +83,10 @@ fn run(command: Command) {
       }
 
       report.quotes_text(offers, loaded.agreement)
+    }
+    :payroll(file, Range { from, to }) => {
+      loaded = load(file)
+      report.payroll_csv(payroll_for(loaded, Period { from, to }), loaded.agreement)
     }
   }
 

@@ -252,3 +252,70 @@ test "a quote includes the overtime that it pushes onto later days" with scenari
     ) == CommandResult { stdout }
   })
 }
+
+test "payroll prints a column for each rate, and a row for each instructor" with scenarios {
+  lee = `Lee, "Ben"`
+  input = roster_json(
+    [higher_rates([evening, weekend, holiday]), overtime_json(300, 175, "Sat")],
+    [("Ana", "24"), (lee, "21.5"), ("Cleo", "22")],
+    [
+      entry(11, "09:00", 120),
+      entry(12, "09:00", 120),
+      entry(13, "07:00", 30),
+      entry(13, "16:00", 30, pool: "School"),
+      entry(16, "09:00", 60),
+      entry(17, "09:00", 60),
+      entry(16, "23:10", 30, lee),
+      entry(14, "09:00", 45, "Cleo", notice: 2880),
+    ],
+  )
+  stdout = """
+    instructor,ordinary min,evening min,weekend min,holiday min,overtime min,wages,premiums,total
+    Ana,10,10,120,0,220,235.00,12.50,247.50
+    "Lee, ""Ben\"\"\",0,0,120,0,0,64.50,0.00,64.50
+    Cleo,0,0,0,0,0,0.00,0.00,0.00
+
+    """
+  with_tool(() => {
+    expect run_command("payroll - --from 2027-01-13 --to 2027-01-16", input: input)
+      == CommandResult { stdout }
+  })
+}
+
+test "payroll has only ordinary minutes for a plain agreement, and no warnings" with scenarios {
+  stdout = """
+    instructor,ordinary min,wages,premiums,total
+    Ana,280,112.00,12.50,124.50
+    Ben,160,57.33,0.00,57.33
+    Cleo,0,0.00,0.00,0.00
+
+    """
+  with_tool(() => {
+    expect run_command("payroll roster.json --from 2027-01-11 --to 2027-01-11")
+      == CommandResult { stdout }
+  })
+}
+
+test "payroll exits with 2 for a missing or bad date, or dates out of order" with scenarios {
+  (dates, message) = each(
+    ("--from 2027-01-12 --to 2027-01-11", "--from is after --to"),
+    ("--from 2027-01-11", "--to"),
+    ("--to 2027-01-11", "--from"),
+    ("--from 2027-01-11 --to 2027-02-30", "--to must be a date"),
+  )
+  with_tool(() => {
+    refused = run_command("payroll roster.json {dates}")
+    expect refused.exit_code == 2 and refused.stdout == "" and refused.stderr.contains(message)
+  })
+}
+
+test "payroll fails as pay does for a bad or unreadable roster" with scenarios {
+  dates = "--from 2027-01-11 --to 2027-01-11"
+  with_tool(() => {
+    expect run_command(
+      "payroll - {dates}",
+      input: example_json().replace(`"name": "Ben"`, `"name": "Bo"`),
+    ) == refusal(1, `lesson 6: "Ben" isn't one of the instructors`)
+    expect run_command("payroll x {dates}") == refusal(2, `"x": no such file or folder`)
+  })
+}

@@ -1,4 +1,5 @@
 // Words the library's answers for a supervisor.
+import csv
 import printf
 import time
 import ./agreement { Agreement, Money }
@@ -7,6 +8,7 @@ import ./bookings { Booking }
 import ./clock { Instant }
 import ./lessons { Lesson }
 import ./pay { Day }
+import ./payroll { Row }
 import ./quotes { Quote }
 import ./rates { Rate, rates_of }
 import ./roster { Statement }
@@ -71,6 +73,24 @@ pub fn quotes_text(quotes: [Quote], agreement: Agreement) -> Text {
   }
 
   out
+}
+
+pub fn payroll_csv(rows: [Row], agreement: Agreement) -> Text {
+  var out = ""
+  rate_headings = rates_of(agreement).map(rate => "{rate.name()} min")
+  add_row(edit out, ["instructor"] + rate_headings + ["wages", "premiums", "total"])
+  for row in rows {
+    minutes = row.minutes_by_rate.map(count => "{count}")
+    amounts = [row.wages, row.premiums, row.total()].map(amount => "{amount}")
+    add_row(edit out, [row.instructor] + minutes + amounts)
+  }
+
+  out
+}
+
+fn add_row(edit out: Text, fields: [Text]) {
+  shown = fields.map(field => printf.replace_control_chars(field))
+  csv.add_exact_row(edit out, shown, ',', line_ending: :lf)
 }
 
 // Names come from the roster, and mustn't be able to forge a line or control the terminal.

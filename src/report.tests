@@ -47,6 +47,21 @@ test "a rate's name adds no line to a statement" {
     == "    Rates: late\u{fffd}  Pay: 999 120 at 125%"
 }
 
+test "a payroll field is quoted just for a comma or a double quote, and adds no line" {
+  (name, field, heading) = each(
+    ("Lee, Ben", `"Lee, Ben"`, `"Lee, Ben min"`),
+    (`a "b"`, `"a ""b"""`, `"a ""b"" min"`),
+    ("a\r\nb", "a\u{fffd}\u{fffd}b", "a\u{fffd}\u{fffd}b min"),
+    (" =O'Neil; é", " =O'Neil; é", " =O'Neil; é min"),
+  )
+  agreement = Agreement { ..terms(), higher_rates: [HigherRate { name, percent: 125 }] }
+  row = Row { instructor: name, minutes_by_rate: [1000, 2], wages: 3000, premiums: 0.40 }
+  expect payroll_csv([row], agreement)
+    == "instructor,ordinary min,{heading},wages,premiums,total\n{field},1000,2,3000.00,0.40,3000.40\n"
+}
+
+expect payroll_csv([], terms()) == "instructor,ordinary min,wages,premiums,total\n"
+
 test "a statement shows every day, cancellation and warning, in order" {
   bookings = [
     canceled(lesson("09:00", day: 13), 1440),
