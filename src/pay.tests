@@ -54,6 +54,14 @@ test "wages at several rates are still rounded just once" {
   expect paid_days(taught([lesson("07:00")]), 10.01, agreement, town())[0].wages == 25.83
 }
 
+test "a block of twenty years, at the highest rate of all, doesn't overflow" {
+  last = date(11).plus_days(7299) else panic("that's a date")
+  lessons = date(11).through(last).map(on => Lesson { ..lesson("00:00", 1440), date: on })
+  agreement = Agreement { ..terms(), higher_rates: [rate(1000)] }
+  [day] = paid_days(taught(lessons), 10_000_000, agreement, town()) else panic("not one day")
+  expect day.wages == 17_520_000_000_000
+}
+
 test "a higher rate raises every kind of paid minute, but not the premium" {
   bookings = [Booking { lesson: lesson("07:00") }, canceled(lesson("16:00", pool: "School"), 0)]
   agreement = Agreement { ..terms(changing: 10), higher_rates: [rate(200)] }

@@ -34,6 +34,23 @@ expect_line "Total pay: 7828800.00"
 "$PROGRAM" quote year.json --date 2027-06-30 --start 12:00 --minutes 30 --pool Lido > out
 expect_line "N200: 48.00, for 120 more paid min"
 
+"$PROGRAM" payroll year.json --from 2027-02-01 --to 2027-02-28 > out
+expect_line "N200,7280,2912.00,350.00,3262.00"
+
+# Each day now has 10 evening minutes before 07:00. Each of February's four weeks has 1,820 paid
+# minutes, and its last 20 are overtime.
+rates='"higher_rates": [{"name": "evening", "percent": 125, "from": "19:00", "until": "07:00"}],'
+rates="$rates"' "overtime": {"after_minutes": 1800, "percent": 150, "week_starts": "Mon"},'
+sed "s/\"water\":/$rates &/" year.json > rates.json
+"$PROGRAM" payroll rates.json --from 2027-02-01 --to 2027-02-28 > out
+expect_line "N200,6920,280,80,2956.00,350.00,3306.00"
+"$PROGRAM" pay rates.json > out
+expect_line "    Rates: ordinary 230, evening 10 at 125%, overtime 20 at 150%"
+
+# This adds 72.00 of overtime to the week, and ends a long break that earned 12.50.
+"$PROGRAM" quote rates.json --date 2027-02-01 --start 12:00 --minutes 30 --pool Lido > out
+expect_line "N200: 59.50, for 120 more paid min"
+
 # A reader that stops early ends the program quietly, and not with success.
 { "$PROGRAM" pay year.json 2> errors || echo $? > out; } | head -n 1 > /dev/null
 expect_line 141
@@ -61,3 +78,10 @@ JSON
 expect_line "Total pay: 1440000000.00"
 "$PROGRAM" quote extreme.json --date 2027-01-11 --start 12:00 --minutes 1440 --pool Lido > out
 expect_line "Ana: 720000000.00, for 4320 more paid min"
+
+# These blocks reach outside the calendar, where a minute has a day of the week but no date.
+rates='"higher_rates": [{"name": "eve", "percent": 1000, "dates": ["0000-01-01", "9999-12-31"]}],'
+rates="$rates"' "overtime": {"after_minutes": 0, "percent": 200, "week_starts": "Sat"},'
+sed "s/\"water\":/$rates &/" extreme.json > rates.json
+"$PROGRAM" payroll rates.json --from 0000-01-01 --to 9999-12-31 > out
+expect_line "Ana,0,2880,5760,6720000000.00,0.00,6720000000.00"
