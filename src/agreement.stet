@@ -72,3 +72,7 @@ pub type MinutesOfWeek = Int where 0 <= it <= clock.minutes_per_week
 pub fn Changing.total(self) -> Int { @before_minutes + @after_minutes }
 
 pub fn Agreement.pays_gap(self, minutes: Int) -> Bool { minutes <= @paid_gap_minutes }
+
+pub spec fn is_plain(agreement: Agreement) -> Bool {
+  agreement.higher_rates.is_empty() and agreement.overtime is none
+}

@@ -26,6 +26,18 @@ pub data Block {
   lessons: List<Lesson>,
 }
 
+pub spec fn pays(block: Block, minute: Int) -> Bool { block.start <= minute < block.paid_end }
+
+pub spec fn is_paid(blocks: [Block], minute: Int) -> Bool {
+  any block in blocks { pays(block, minute) }
+}
+
+pub spec fn are_in_order(blocks: [Block]) -> Bool {
+  (every block in blocks { block.start < block.paid_end }) and every j in 0..blocks.size {
+    every i in 0..j { blocks[i].paid_end <= blocks[j].start }
+  }
+}
+
 // The block pays for the whole lesson, and for changing on both sides of it.
 pub spec fn holds(block: Block, lesson: Lesson, changing: Changing) -> Bool {
   block.start <= lesson.starts_at() - changing.before_minutes

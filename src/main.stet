@@ -65,8 +65,12 @@ fn run(command: Command) {
           and io.printed() == report.quotes_text(offers, loaded.agreement).bytes
       }
       :payroll(file, range) => any load(from) returned loaded {
-        rows = payroll_for(loaded, Period { from: range.from, to: range.to })
-        from == file and io.printed() == report.payroll_csv(rows, loaded.agreement).bytes
+        from == file and any payroll_for(roster, period) returned rows {
+          identical(roster, loaded)
+            and period.from == range.from
+            and period.to == range.to
+            and io.printed() == report.payroll_csv(rows, loaded.agreement).bytes
+        }
       }
     }
   }

@@ -1,9 +1,10 @@
 // Turns one instructor's bookings into each day's pay.
 import time
-import ./agreement { Agreement, Money, Price, SplitDay }
-import ./blocks { Block, paid_blocks }
+import ./agreement { Agreement, Money, Price, SplitDay, is_plain }
+import ./blocks { Block, are_in_order, paid_blocks }
 import ./bookings { Booking, paid_lessons }
 import ./dates
+import ./owed_rates { minutes_owed, percent_of, weighted }
 import ./pools { Pools }
 import ./rates { Rate, minutes_by_rate, rates_of }
 
@@ -20,12 +21,32 @@ pub data Day {
 pub fn Day.total(self) -> Money { @wages + @premiums }
 
 // The wages are for the blocks' minutes, to the nearest cent, and the premiums for their breaks.
-pub spec fn is_priced(day: Day, hourly_rate: Price, split_day: SplitDay) -> Bool {
+pub spec fn is_priced(day: Day, hourly_rate: Price, rates: [Rate], split_day: SplitDay) -> Bool {
   day.blocks.size > 0
     and day.paid_minutes == day.blocks.sum(block => block.paid_end - block.start)
-    and -30 < day.wages.units * 60 - hourly_rate.units * day.paid_minutes <= 30
+    and day.minutes_by_rate.size == rates.size
+    and day.minutes_by_rate.sum() == day.paid_minutes
+    and -3000
+      < day.wages.units * 6000 - hourly_rate.units * weighted(day.minutes_by_rate, rates)
+      <= 3000
     and day.premium_count == premiums_owed(day.blocks, split_day)
     and day.premiums.units == split_day.premium.units * day.premium_count
+}
+
+// Each of the day's minutes is counted under the highest rate that covers it.
+pub spec fn has_its_rates(day: Day, rates: [Rate], all_blocks: [Block]) -> Bool {
+  day.minutes_by_rate.size == rates.size and every i in 0..rates.size {
+    day.minutes_by_rate[i] == minutes_owed(rates, i, all_blocks, day.blocks)
+  }
+}
+
+pub spec fn minutes_at(days: [Day], rate_index: Int) -> Int {
+  days.sum(day => day.minutes_by_rate.get(rate_index) else 0)
+}
+
+// The wages for these minutes at the hourly rate alone, to the nearest cent.
+pub spec fn plain_cents(minutes: Int, hourly_rate: Price) -> Int {
+  (hourly_rate.units * minutes + 30).floor_div(60)
 }
 
 // Returns the days on which a block starts, in order. Every lesson has to be at one of the pools.
@@ -46,7 +67,24 @@ pub fn paid_days(
     every i in 0..j { result[i].date < result[j].date }
   }
 
-  claim every day in result { is_priced(day, hourly_rate, agreement.split_day) }
+  claim every day in result {
+    is_priced(day, hourly_rate, rates_of(agreement), agreement.split_day)
+  }
+
+  claim every day in result {
+    has_its_rates(day, rates_of(agreement), result.flat_map(other => other.blocks))
+  }
+
+  // No rate lowers a day's wages, and with none, they're just the minutes at the hourly rate.
+  claim every day in result {
+    day.wages.units >= plain_cents(day.paid_minutes, hourly_rate)
+  }
+
+  claim if is_plain(agreement) {
+    every day in result {
+      day.wages.units == plain_cents(day.paid_minutes, hourly_rate)
+    }
+  }
 
   blocks = paid_blocks(paid_lessons(bookings, agreement), agreement, pools)
   runs = blocks.chunks_by(block => block.date)
@@ -66,9 +104,15 @@ fn price_day(
 ) -> Day {
   require not blocks.is_empty()
   require every block in blocks { block.start <= block.paid_end }
+  proved require are_in_order(all_blocks)
 
   claim result.blocks == blocks and result.date == blocks[0].date
-  claim is_priced(result, hourly_rate, split_day)
+  claim is_priced(result, hourly_rate, rates, split_day)
+    and has_its_rates(result, rates, all_blocks)
+  claim result.wages.units >= plain_cents(result.paid_minutes, hourly_rate)
+  claim if rates.size == 1 {
+    result.wages.units == plain_cents(result.paid_minutes, hourly_rate)
+  }
 
   paid_minutes = blocks.sum(block => block.paid_end - block.start)
   minutes = minutes_by_rate(blocks, all_blocks, rates)
@@ -86,8 +130,20 @@ fn price_day(
 
 // Rounds to the nearest cent, and half a cent goes to the instructor.
 fn wages_for(minutes: [Int], rates: [Rate], hourly_rate: Price) -> Money {
+  proved require minutes.size == rates.size, every count in minutes { count >= 0 }
+
+  claim -3000 < result.units * 6000 - hourly_rate.units * weighted(minutes, rates) <= 3000
+  claim result.units >= plain_cents(minutes.sum(), hourly_rate)
+  claim if rates is [:ordinary] { result.units == plain_cents(minutes.sum(), hourly_rate) }
+
   var percent_minutes = 0
-  for index, rate in rates { percent_minutes += minutes[index] * rate.percent() }
+  for index, rate in rates {
+    invariant percent_minutes
+      == range_list(0, index).sum(i => (minutes.get(i) else 0) * percent_of(rates[i]))
+    invariant percent_minutes >= 100 * minutes[..index].sum() >= 0
+
+    percent_minutes += minutes[index] * rate.percent()
+  }
 
   // For a block that lasts for years, the product is too large for an Int.
   Money.units(Int((i128(hourly_rate.units) * percent_minutes + 3000) / 6000))

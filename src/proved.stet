@@ -1,21 +1,17 @@
 // The pay rules that span several blocks or calls, stated as an instructor would check them.
-import ./agreement { Agreement, Price, SplitDay }
-import ./blocks { Block, covers, is_made_of, minimum_end, paid_blocks }
+import ./agreement { Agreement, Price, SplitDay, is_plain }
+import ./blocks { Block, are_in_order, covers, is_made_of, is_paid, minimum_end, paid_blocks, pays }
 import ./bookings { Booking, owed_lessons, paid_lessons }
 import ./clock { Instant }
 import ./lessons { Lesson, a_tie_goes_to_the_later_date, came_from, in_order }
 import ./owed { Duty, bridges, duties_of, is_call, is_owed, owed_until, travel_before }
-import ./pay { Day, is_priced, paid_days, premiums_owed }
+import ./owed_rates { is_highest, minutes_owed, percent_of, weighted }
+import ./pay { Day, has_its_rates, is_priced, minutes_at, paid_days, plain_cents, premiums_owed }
 import ./pools { Pools }
+import ./rates { Rate, rates_of }
 import ./roster { Entry, Input, Roster, Schedule }
 
-part proofs/minutes, proofs/totals
-
-spec fn pays(block: Block, minute: Int) -> Bool { block.start <= minute < block.paid_end }
-
-spec fn is_paid(blocks: [Block], minute: Int) -> Bool {
-  any block in blocks { pays(block, minute) }
-}
+part proofs/by_rate, proofs/minutes, proofs/totals
 
 pub proof fn no_minute_is_paid_twice(
   lessons: [Lesson],
@@ -134,8 +130,9 @@ pub proof fn a_statement_pays_each_owed_minute_once(
   }
 }
 
-// Count the minutes that are owed, in a period that has them all. The statement's total is those
-// minutes at the hourly rate, to within half a cent a day, and a premium for each long break.
+// Count the minutes that are owed, in a period that has them all. The statement has those minutes.
+// With no higher rates or overtime, its total is those minutes at the hourly rate, to within half a
+// cent a day, and a premium for each long break.
 pub proof fn a_statement_totals_what_is_owed(
   schedule: Schedule,
   agreement: Agreement,
@@ -158,11 +155,16 @@ pub proof fn a_statement_totals_what_is_owed(
     days = statement.days
     premiums = split_day.premium.units * days.sum(day => premiums_owed(day.blocks, split_day))
     rounding = (total.units - premiums) * 60 - schedule.instructor.hourly_rate.units * minutes
-    days.sum(day => day.paid_minutes) == minutes and -29 * days.size <= rounding <= 30 * days.size
+    days.sum(day => day.paid_minutes) == minutes
+      and if is_plain(agreement) { -29 * days.size <= rounding <= 30 * days.size }
   }
 
-  if schedule.statement(agreement, pools) returns statement {
-    days_add_up(statement.days, schedule.instructor.hourly_rate, split_day)
+  if schedule.statement(agreement, pools) returns statement and rates_of(agreement) returns rates {
+    days_add_up(statement.days, schedule.instructor.hourly_rate, rates, split_day)
+    if is_plain(agreement) {
+      plain_days_add_up(statement.days, schedule.instructor.hourly_rate)
+    }
+
     if paid_blocks(lessons, agreement, pools) returns blocks {
       prove every minute: Instant {
         is_paid(blocks, minute) == is_owed(duties, agreement, minute)
@@ -180,6 +182,76 @@ pub proof fn a_statement_totals_what_is_owed(
         minute => is_paid(blocks, minute),
         minute => is_owed(duties, agreement, minute),
       )
+    }
+  }
+}
+
+// Under any agreement, each rate has just the owed minutes for which it's the highest. The total is
+// those minutes at their rates, to within half a cent a day, and a premium for each long break.
+pub proof fn each_owed_minute_is_paid_at_its_highest_rate(
+  schedule: Schedule,
+  agreement: Agreement,
+  pools: Pools,
+  from: Instant,
+  to: Instant,
+) {
+  spec lessons = paid_lessons(schedule.bookings, agreement)
+  spec duties = duties_of(in_order(lessons), agreement, pools)
+
+  require every minute: Instant {
+    from <= minute < to or not is_owed(duties, agreement, minute)
+  }
+
+  spec split_day = agreement.split_day
+
+  claim if schedule.statement(agreement, pools) returns statement
+      and rates_of(agreement) returns rates {
+    paid = statement.days.flat_map(day => day.blocks)
+    every i in 0..rates.size {
+      minutes_at(statement.days, i) == range_list(from, to)
+        .count(minute => is_owed(duties, agreement, minute) and is_highest(rates, i, paid, minute))
+    }
+  }
+
+  claim if schedule.statement(agreement, pools) returns statement
+      and statement.total() returns total
+      and rates_of(agreement) returns rates {
+    days = statement.days
+    premiums = split_day.premium.units * days.sum(day => premiums_owed(day.blocks, split_day))
+    percent_minutes = range_list(0, rates.size).sum(i => minutes_at(days, i) * percent_of(rates[i]))
+    rounding =
+      (total.units - premiums) * 6000 - schedule.instructor.hourly_rate.units * percent_minutes
+    -2999 * days.size <= rounding <= 3000 * days.size
+  }
+
+  if schedule.statement(agreement, pools) returns statement and rates_of(agreement) returns rates {
+    days_add_up(statement.days, schedule.instructor.hourly_rate, rates, split_day)
+    weights_add_up(statement.days, rates)
+    if paid_blocks(lessons, agreement, pools) returns blocks {
+      prove every minute: Instant {
+        is_paid(blocks, minute) == is_owed(duties, agreement, minute)
+      } by {
+        just_what_is_owed_is_paid(lessons, agreement, pools, minute)
+      }
+
+      prove every block in blocks { from <= block.start and block.paid_end <= to } by {
+        prove is_paid(blocks, block.start) and is_paid(blocks, block.paid_end - 1)
+      }
+
+      paid = statement.days.flat_map(day => day.blocks)
+      prove every i in 0..rates.size {
+        minutes_at(statement.days, i) == range_list(from, to).count(
+          minute => is_owed(duties, agreement, minute) and is_highest(rates, i, paid, minute)
+        )
+      } by {
+        days_count_the_rate(statement.days, rates, i, paid)
+        blocks_count_the_rate(paid, rates, i, paid, from, to)
+        count_same(
+          range_list(from, to),
+          minute => is_paid(paid, minute) and is_highest(rates, i, paid, minute),
+          minute => is_owed(duties, agreement, minute) and is_highest(rates, i, paid, minute),
+        )
+      }
     }
   }
 }

@@ -107,7 +107,11 @@ fn check_rate_names(rates: [HigherRate]) {
   claim succeeds == have_different_names(rates)
 
   var names = Set<Text>()
-  for rate in rates {
+  for index, rate in rates {
+    invariant every name: Text {
+      names.has(name) == rates[..index].any(other => other.name == name)
+    }
+
     if names.has(rate.name) { fail Problem.repeated_rate(rate.name) }
     names.add(rate.name)
   }

@@ -1,0 +1,88 @@
+// Says which rate a minute is owed, straight from the rules and a minute at a time. Only claims use
+// this, and it mustn't call the code that they check.
+import time
+import ./agreement { HigherRate, Overtime }
+import ./blocks { Block, is_paid }
+import ./clock { ClockTime, Weekday }
+import ./rates { Rate }
+
+// Monday is 0. Minutes are counted from January 1, 1970, which was a Thursday.
+pub spec fn weekday_number(minute: Int) -> Int { (minute.floor_div(1440) + 3).floor_mod(7) }
+
+spec fn is_in_hours(rate: HigherRate, since_midnight: Int) -> Bool {
+  (some(from), some(until)) = (rate.from, rate.until) else return true
+  if until.since_midnight < from.since_midnight {
+    not (until.since_midnight <= since_midnight < from.since_midnight)
+  } else {
+    from.since_midnight <= since_midnight < until.since_midnight
+  }
+}
+
+pub spec fn meets(rate: HigherRate, minute: Int) -> Bool {
+  (rate.days is not some(days) or any day in days { Int(day) == weekday_number(minute) })
+    and (rate.dates is not some(dates)
+      or any date in dates { date.day_number() == minute.floor_div(1440) })
+    and is_in_hours(rate, minute.floor_mod(1440))
+}
+
+pub proof fn a_rate_goes_by_the_calendar(rate: HigherRate, date: time.Date, at: ClockTime) {
+  claim meets(rate, clock.instant(date, at))
+    == ((rate.days is not some(days) or any day in days { Int(day) + 1 == date.weekday() })
+      and (rate.dates is not some(dates) or dates.has(date))
+      and is_in_hours(rate, at.since_midnight))
+}
+
+pub spec fn week_began(minute: Int, first_day: Weekday) -> Int {
+  claim result <= minute < result + 7 * 1440
+  claim result.floor_mod(1440) == 0 and weekday_number(result) == Int(first_day)
+
+  (minute.floor_div(1440) - (weekday_number(minute) - Int(first_day)).floor_mod(7)) * 1440
+}
+
+pub spec fn count_paid(paid: [Block], from: Int, to: Int) -> Int {
+  range_list(from, to).count(minute => is_paid(paid, minute))
+}
+
+pub spec fn is_overtime(overtime: Overtime, paid: [Block], minute: Int) -> Bool {
+  count_paid(paid, week_began(minute, overtime.week_starts), minute) >= overtime.after_minutes
+}
+
+pub spec fn applies(rate: Rate, paid: [Block], minute: Int) -> Bool {
+  match rate {
+    :ordinary => true
+    :higher(higher) => meets(higher, minute)
+    :overtime(overtime) => is_overtime(overtime, paid, minute)
+  }
+}
+
+pub spec fn percent_of(rate: Rate) -> Int {
+  match rate {
+    :ordinary => 100
+    :higher(higher) => higher.percent
+    :overtime(overtime) => overtime.percent
+  }
+}
+
+// The rate at `index` covers the minute. Any other that does is lower, or as high and listed later.
+pub spec fn is_highest(rates: [Rate], index: Int, paid: [Block], minute: Int) -> Bool {
+  0 <= index < rates.size and applies(rates[index], paid, minute) and every other in 0..rates.size {
+    if applies(rates[other], paid, minute) {
+      percent_of(rates[other]) < percent_of(rates[index])
+        or (percent_of(rates[other]) == percent_of(rates[index]) and other >= index)
+    }
+  }
+}
+
+pub spec fn count_highest(rates: [Rate], index: Int, paid: [Block], from: Int, to: Int) -> Int {
+  range_list(from, to).count(minute => is_highest(rates, index, paid, minute))
+}
+
+// Each number of minutes times its rate's percent, so that an ordinary hour comes to 6,000.
+pub spec fn weighted(minutes: [Int], rates: [Rate]) -> Int {
+  range_list(0, rates.size).sum(i => (minutes.get(i) else 0) * percent_of(rates[i]))
+}
+
+// How many of the blocks' minutes are owed the rate at `index`.
+pub spec fn minutes_owed(rates: [Rate], index: Int, paid: [Block], blocks: [Block]) -> Int {
+  blocks.sum(block => count_highest(rates, index, paid, block.start, block.paid_end))
+}
