@@ -10,8 +10,9 @@ import ./pay { Day, has_its_rates, is_priced, minutes_at, paid_days, plain_cents
 import ./pools { Pools }
 import ./rates { Rate, rates_of }
 import ./roster { Entry, Input, Roster, Schedule }
+import ./warnings { find_warnings }
 
-part proofs/by_rate, proofs/minutes, proofs/totals
+part proofs/by_rate, proofs/minutes, proofs/raises, proofs/totals
 
 pub proof fn no_minute_is_paid_twice(
   lessons: [Lesson],
@@ -352,5 +353,52 @@ proof fn same_lessons_are_owed(planned: [Booking], actual: [Booking], agreement:
   last = planned.size - 1
   if last >= 0 {
     same_lessons_are_owed(planned[..last], actual[..last], agreement)
+  }
+}
+
+spec fn differ_only_in_rates(a: Agreement, b: Agreement) -> Bool {
+  identical(a, Agreement { ..b, higher_rates: a.higher_rates, overtime: a.overtime })
+}
+
+spec fn is_no_worse(day: Day, plain_day: Day) -> Bool {
+  day.date == plain_day.date
+    and day.blocks == plain_day.blocks
+    and day.premiums == plain_day.premiums
+    and day.wages >= plain_day.wages
+}
+
+// Compares an instructor's statement with the one that they'd get with no higher rates or overtime.
+pub proof fn rates_only_raise_wages(
+  schedule: Schedule,
+  agreement: Agreement,
+  plain: Agreement,
+  pools: Pools,
+) {
+  require differ_only_in_rates(agreement, plain), is_plain(plain)
+
+  claim if schedule.statement(agreement, pools) returns raised
+      and schedule.statement(plain, pools) returns base {
+    raised.warnings == base.warnings
+      and raised.days.size == base.days.size
+      and every i in 0..base.days.size { is_no_worse(raised.days[i], base.days[i]) }
+  }
+
+  claim if schedule.statement(agreement, pools) returns raised
+      and schedule.statement(plain, pools) returns base {
+    raised.total() >= base.total()
+  }
+
+  if schedule.statement(agreement, pools) returns raised
+      and schedule.statement(plain, pools) returns base {
+    rates_change_no_block(schedule.bookings, agreement, plain, pools)
+    rates_change_no_warning(schedule.bookings, agreement, plain, pools)
+    prove raised.days.map(day => day.blocks) == base.days.map(day => day.blocks)
+    prove every i in 0..base.days.size { is_no_worse(raised.days[i], base.days[i]) } by {
+      prove raised.days[i].blocks == base.days[i].blocks
+      prove raised.days[i].paid_minutes == base.days[i].paid_minutes
+      prove raised.days[i].premium_count == base.days[i].premium_count
+    }
+
+    no_worse_days_add_up(raised.days, base.days)
   }
 }
