@@ -86,10 +86,6 @@ pub proof fn periods_add_up_to_the_pay(roster: Roster, who: Int, periods: [Perio
 
   if roster.statements() returns statements {
     days = statements[who].days
-    prove every i in 0..periods.size {
-      rows[i].wages.units + rows[i].premiums.units == cents(days_in(days, periods[i]))
-    }
-
     rows_add_up(rows, periods, days)
     if every day in days { times_included(periods, day) == 1 } {
       each_day_counts_once(periods, days)

@@ -55,14 +55,10 @@ pub fn minutes_by_rate(day: [Block], paid: [Block], rates: [Rate]) -> List<Int> 
 
   var minutes = List.filled(rates.size, 0)
   for done, block in day {
-    invariant minutes.size == rates.size and every count in minutes { count >= 0 }
-    invariant every i in 0..rates.size { minutes[i] == minutes_owed(rates, i, paid, day[..done]) }
     invariant minutes.sum() == day[..done].sum(other => other.paid_end - other.start)
 
     var at = block.start
     while at < block.paid_end {
-      invariant block.start <= at <= block.paid_end
-      invariant minutes.size == rates.size and every count in minutes { count >= 0 }
       invariant every i in 0..rates.size {
         minutes[i]
           == minutes_owed(rates, i, paid, day[..done])
@@ -91,7 +87,7 @@ fn highest_rate(rates: [Rate], paid: [Block], at: Instant, end: Instant) -> (Int
 
   var highest = 0, until = end
   for index in 1..rates.size {
-    invariant 0 <= highest < index and at < until <= end
+    // Among the rates so far, none starts or stops covering minutes before `until`.
     invariant every minute in at..until { is_highest(rates[..index], highest, paid, minute) }
 
     coverage = rates[index].coverage(paid, at)

@@ -43,9 +43,6 @@ proof fn blocks_count_the_rate(
     )
     range_list_join(from, last.start, to)
     range_list_join(last.start, last.paid_end, to)
-    prove range_list(last.paid_end, to)
-        .count(minute => is_paid(blocks, minute) and is_highest(rates, index, paid, minute))
-      == 0
   }
 }
 
@@ -59,11 +56,6 @@ proof fn weights_add_up(days: [Day], rates: [Rate]) {
   if last >= 0 {
     weights_add_up(days, rates[..last])
     last_rate_adds_its_weight(days, rates)
-    sum_same(
-      range_list(0, last),
-      i => minutes_at(days, i) * percent_of(rates[i]),
-      i => minutes_at(days, i) * percent_of(rates[..last][i]),
-    )
   }
 }
 

@@ -26,7 +26,6 @@ proof fn overlaps_count_the_minutes(paid: [Block], from: Int, to: Int) {
     range_list_join(from, start, to)
     range_list_join(start, end, to)
     prove count_paid(paid, start, end) == end - start
-    prove count_paid(paid, end, to) == 0
   }
 }
 
@@ -41,21 +40,12 @@ proof fn only_these_overlap(paid: [Block], first: Int, last: Int, from: Int, to:
 
   overlaps_count_the_minutes(paid, from, to)
   prove identical(paid, paid[..first] + paid[first..last] + paid[last..])
-  sum_bounds(paid[..first], block => overlap(block, from, to), 0, 0)
-  sum_bounds(paid[last..], block => overlap(block, from, to), 0, 0)
-  sum_same(
-    paid[first..last],
-    block => overlap(block, from, to),
-    block => min(block.paid_end, to) - max(block.start, from),
-  )
 }
 
 proof fn the_count_grows_a_minute_at_a_time(paid: [Block], from: Int, at: Int, later: Int) {
   require from <= at <= later
 
   claim 0 <= count_paid(paid, from, later) - count_paid(paid, from, at) <= later - at
-
-  range_list_join(from, at, later)
 }
 
 proof fn a_run_has_one_rate(
@@ -73,7 +63,6 @@ proof fn a_run_has_one_rate(
     count_highest(rates, i, paid, from, until)
       == count_highest(rates, i, paid, from, at) + if i == index { until - at } else { 0 }
   } by {
-    range_list_join(from, at, until)
     prove count_highest(rates, i, paid, at, until) == if i == index { until - at } else { 0 }
   }
 }

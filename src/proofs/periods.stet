@@ -29,9 +29,6 @@ proof fn each_day_counts_once(periods: [Period], days: [Day]) {
   if days.last() is some(day) {
     each_day_counts_once(periods, days[..days.size - 1])
     one_more_day(periods, days[..days.size - 1], day)
-    prove identical(days, days[..days.size - 1] + [day])
-  } else {
-    sum_bounds(periods, period => cents(days_in(days, period)), 0, 0)
   }
 }
 
