@@ -2,7 +2,8 @@
 
 A library that turns scattered swimming lessons into paid blocks, and `swimpay`, a small command
 that drives it. It pays short gaps, tops blocks up to a minimum call, adds a premium for long unpaid
-breaks, warns about too long in the water, and prices an extra lesson for each instructor.
+breaks, and pays higher rates and overtime. It warns about too long in the water, prices an extra
+lesson for each instructor, and adds up a pay period.
 [NOTES.md](NOTES.md) has the finer rules, and any open questions.
 
 ## The command
@@ -24,6 +25,12 @@ Build it with `stet release -o out/swimpay`.
     Ben: 14.34, for 40 more paid min
       Warning: 2027-01-11: 165 min in the water without a rest, 14:00-17:00 (limit 120)
 
+    $ out/swimpay payroll examples/roster.json --from 2027-01-11 --to 2027-01-17
+    instructor,ordinary min,wages,premiums,total
+    Ana,280,112.00,12.50,124.50
+    Ben,160,57.33,0.00,57.33
+    Cleo,0,0.00,0.00,0.00
+
 Quotes with no new warning come first, and then the cheapest. Give `-` as the roster to read standard
 input. The exit code is 1 for a roster or a pool that's refused, 2 for a wrong command line or a file
 that can't be read, and 3 if output was lost. A closed pipe, as with `| head`, ends it quietly with 141.
@@ -40,12 +47,30 @@ Start from [examples/roster.json](examples/roster.json). An unknown field is ref
 | `agreement.required_notice_minutes` | A lesson that's canceled with less notice is paid |
 | `agreement.split_day` | Each unpaid break longer than `break_over_minutes` earns `premium`, up to an optional `max_per_day` |
 | `agreement.water` | The most lesson minutes in a stretch and in a day. A gap of `rest_minutes` ends a stretch |
+| `agreement.higher_rates` | Optional. Each has a `name` and a `percent`, and perhaps `days` ("Mon" to "Sun"), `dates`, and `from` with `until` |
+| `agreement.overtime` | Optional. A week's paid minutes past `after_minutes` are paid at `percent`. A week begins on the day `week_starts` |
 | `pools`, `travel` | Every two pools need a travel time. The way back is the same, unless it's listed too |
 | `instructors` | Each has a `name` and an `hourly_rate` |
 | `lessons` | Each has an `instructor`, `date`, `start`, `minutes` and `pool`, and perhaps `canceled` with its `notice_minutes` |
 
-Lengths of time are whole minutes up to 1,440, though notice may be longer. Rates and premiums have
-up to two decimal places, and go up to 10,000,000.
+Lengths of time are whole minutes up to 1,440, though notice may be longer, and `after_minutes` goes
+up to 10,080. Hourly rates and premiums have up to two decimal places, and go up to 10,000,000. A
+`percent` is a whole number from 101 to 1,000.
+
+With these lines in the example's agreement,
+
+    "higher_rates": [
+      {"name": "evening", "percent": 125, "from": "19:00", "until": "07:00"},
+      {"name": "weekend", "percent": 150, "days": ["Sat", "Sun"]}
+    ],
+    "overtime": {"after_minutes": 240, "percent": 150, "week_starts": "Mon"},
+
+the payroll gains a column for each of the three rates, and Ana's day reads:
+
+      2027-01-11: 121.00 for 280 min + 12.50 for 1 long break = 133.50
+        06:50-08:50 at Lido: lessons 90, changing 20, top-up 10
+        15:30-18:10 at School: lessons 75, changing 40, travel 20, gaps 25
+        Rates: ordinary 230, evening 10 at 125%, overtime 40 at 150%
 
 ## The library
 
@@ -57,6 +82,7 @@ import io
 import time
 import ./clock { ClockTime }
 import ./lessons { Lesson }
+import ./payroll { Period, payroll_for }
 import ./quotes { quote_extra }
 import ./roster { Roster }
 
@@ -69,18 +95,26 @@ fn main() {
   date = time.Date { year: 2027, month: 1, day: 11 }
   extra = Lesson { date, start: ClockTime { since_midnight: 9 * 60 }, minutes: 30, pool: "Lido" }
   for quote in quote_extra(week, extra) { Console.print("{quote.instructor} costs {quote.cost}") }
+
+  for row in payroll_for(week, Period { from: date, to: date }) {
+    Console.print("{row.instructor} is due {row.total()}")
+  }
 }
 ```
+
+A day and a payroll row each have `minutes_by_rate`, with one number for each rate that
+`rates.rates_of(agreement)` lists.
 
 ## What's proved, and what's tested
 
 The proofs cover any lessons and any agreement, whenever the call returns. They measure the code
-against plain definitions of the minutes that are owed (src/owed.stet) and of time in the water
-(src/water.stet), which follow the rules in NOTES.md.
+against plain definitions of the minutes that are owed (src/owed.stet), of their rates
+(src/owed_rates.stet) and of time in the water (src/water.stet), which follow the rules in NOTES.md.
 
 Proved of the roster, once its JSON has been read:
-- It isn't refused if its names match, no pool, trip or instructor is listed twice, each trip joins
-  two different pools, and every two pools have a travel time.
+- It isn't refused if its names match, no pool, trip, instructor or rate is listed twice, each trip
+  joins two different pools, and every two pools have a travel time. It's refused if two rates have
+  the same name.
 - Each lesson goes to its own instructor alone, with its time, pool and notice unchanged, and is at
   one of the pools. Each travel time is the roster's, in the direction that it's listed.
 - The paid lessons are exactly those that weren't canceled with enough notice, and every minute of
@@ -97,11 +131,21 @@ Proved of pay:
 - No other minute is paid, and none is paid twice, over all the days of a statement. The order of
   the lessons doesn't change which minutes those are.
 - Each block is in one day, which has the date of its first lesson, and each date has one day. A
-  day's wages are its minutes at the hourly rate, to the nearest cent, and there's one premium for
+  day's wages are its minutes at their rates, to the nearest cent, and there's one premium for
   each long break between its blocks, up to the daily limit. A block's headings add up to its length.
-- A statement's total is the owed minutes at the hourly rate, to within half a cent a day, plus those
+- A statement's total is the owed minutes at their rates, to within half a cent a day, plus those
   premiums. When `swimpay pay` succeeds, it has printed each statement once, ending in that total as
   its `Pay:` line, and then their sum as `Total pay:`.
+
+Proved of higher rates, overtime and the payroll:
+- Every paid minute is counted once, on its block's day, under the highest rate that covers it by
+  its own date, time and week. A tie goes to the first listed, with overtime last.
+- Compared with the same agreement without them, higher rates and overtime never lower a day's wages
+  or a statement's total, and leave the blocks, premiums and warnings as they were. Without them, a
+  day's wages are its minutes at the hourly rate, to the nearest cent.
+- The payroll has a row for each instructor, in order, with the sums of their statement's days in
+  the period. Over any periods that have each of those days once, the rows' totals add up to the
+  statement's, to the cent. Writing the rows as CSV is only tested.
 
 Proved of warnings and quotes:
 - Taught lessons that pass the limit for a stretch or a day get a warning with the right minutes,
@@ -113,16 +157,18 @@ Proved of warnings and quotes:
 - Quotes with no new warning come first, and each group is cheapest first.
 
 Only tested:
-- Before the proofs start: reading the command line, the file and its JSON, with its dates and
-  times.
-- After they stop: the wording of every line but the two totals, that each day, cancellation, warning
-  and quote is shown, and the exit codes.
+- Before the proofs start: reading the command line, the file and its JSON, with its dates,
+  times and days of the week.
+- After they stop: the wording of every line but the two totals, that each day, rate, cancellation,
+  warning, quote and payroll row is shown, and the exit codes.
+- That adding one more rate to an agreement that has some never lowers a day's wages.
 - Which heading a minute goes under, against a slow, minute-by-minute model. Also that renaming the
   pools changes nobody's pay, which date a warning is listed under, that one isn't given twice, and
   the order of quotes that tie.
 - That a roster which was accepted causes no crash. The lower-level functions, such as `paid_blocks`
   and `Schedule.statement`, panic on travel to an unknown pool, and their proofs say nothing of such
   a call.
-- The built program, on 336,000 lessons. That takes under a second, and about 150 MB.
+- The built program, on 336,000 lessons. That takes under a second, and about 150 MB. Time and
+  memory grow with the number of higher rates: with 200, it's about 4 seconds and 270 MB.
 
 Checked at run time: every number's range and every name in a roster, and that no sum overflows.
