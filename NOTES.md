@@ -1,9 +1,9 @@
 # Notes
 
 ## Open questions
-1. **Should the payroll file guard a name that starts with `=`, `+`, `-` or `@`?** A spreadsheet may
-   run such a name as a formula. Today it's written as it is, since a mark in front of it would
-   change the name for a payroll program.
+1. **Should a flat rate apply to someone whose own rate is higher?** A flat rate is paid "instead of"
+   the instructor's own, but a flat 34.00 would cut the pay of someone on 40.00, against rule 9.
+   Today rule 9 wins: they keep their 40.00, and those minutes aren't shown under the flat rate.
 
 ## Rules that must always hold
 1. Every minute that I teach is paid.
@@ -17,6 +17,9 @@
 9. Higher rates and overtime never lower my pay, or change which minutes are paid, the premiums or
    the warnings. Without them, every minute is paid at my hourly rate.
 10. However the dates are divided into pay periods, my payroll totals add up to my pay, to the cent.
+11. Every minute that's shown under a flat rate is paid at just that amount an hour, whoever works it.
+12. In a roster with no flat rate, the percentages alone decide a minute's rate, whatever my hourly
+    rate is, even 0.00.
 
 ## Other rules
 
@@ -55,13 +58,21 @@
 - All paid minutes count alike: lessons, changing, travel, gaps, top-ups and late cancellations.
 - A minute's own date and time decide its rate and its week, but its money goes to its block's day.
   So a rate for "Fri" from 19:00 until 07:00 covers early Friday, and not early Saturday.
-- Rates never stack. A tie goes to the first listed, with overtime last. A minute that no rate covers
-  is "ordinary". Premiums aren't raised.
+- A higher rate is a `percent` of the instructor's own rate, or a flat `hourly_rate` in its place.
+  Overtime is always a percentage.
+- Rates never stack. A minute goes to whichever pays that instructor most, compared exactly, so a
+  flat 26.88 beats 125% of 21.50. A tie goes to the first listed, with overtime last. A minute that no
+  rate covers is "ordinary". Premiums aren't raised.
+- A flat rate below an instructor's own rate is passed over for them. One that's equal to it applies.
+- Of two percentages the higher wins, even on an hourly rate of 0.00, where both pay nothing. Only the
+  winner is compared with the flat rates.
 - Wages are rounded once for each instructor and day, to the nearest cent, with half a cent going up.
 - A quote's cost is the whole change in pay, including overtime that it pushes onto later days.
 - A roster is refused for a number out of range, a bad day, date or time, an empty `days` or `dates`,
   only one of `from` and `until`, or the two equal. So is a rate's name that's blank, repeated,
   "ordinary" or "overtime". A day or a date that's listed twice counts once.
+- A roster is refused if a higher rate has both `percent` and `hourly_rate`, or neither. A field
+  that's `null` counts as left out.
 
 ### Warnings
 - Every minute of a taught lesson is in the water, and no other minute is. A lesson counts toward
@@ -76,12 +87,15 @@
 
 ### What's printed
 - A day with any minute that isn't ordinary has a `Rates:` line after its blocks. It gives the
-  ordinary minutes, then the higher rates as listed, then overtime, leaving out any with none.
+  ordinary minutes, then the higher rates as listed, then overtime, leaving out any with none. A flat
+  rate is shown with two decimal places, as in `holiday 60 at 34.00 an hour`.
 - `payroll` prints only CSV, with no warnings, for the days from `--from` to `--to`, both included.
   It has a column for every rate, and a row for every instructor in the roster's order. A block's
   minutes go with its day, and paid minutes outside the range still count toward their week's overtime.
 - In the CSV, control characters in names are replaced as in `pay`, and a field with a comma or a
   double quote goes in double quotes, with inner ones doubled.
+- A name that starts with `=`, `+`, `-` or `@` goes into the CSV as it is, since the payroll program
+  matches names exactly.
 - Warnings are listed by date. A stretch has the date of its first lesson, and an overlap or a rushed
   trip has the date of its second. Cancellations are listed in order of time.
 - Quotes that tie are in the order in which the roster lists the instructors.
