@@ -31,6 +31,9 @@ Build it with `stet release -o out/swimpay`.
     Ben,160,57.33,0.00,57.33
     Cleo,0,0.00,0.00,0.00
 
+The payroll keeps a name that starts with `=`, `+`, `-` or `@` as it is, since a payroll program
+matches names exactly. A spreadsheet may take such a name for a formula.
+
 Quotes with no new warning come first, and then the cheapest. Give `-` as the roster to read standard
 input. The exit code is 1 for a roster or a pool that's refused, 2 for a wrong command line or a file
 that can't be read, and 3 if output was lost. A closed pipe, as with `| head`, ends it quietly with 141.

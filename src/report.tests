@@ -60,6 +60,14 @@ test "a payroll field is quoted just for a comma or a double quote, and adds no 
     == "instructor,ordinary min,{heading},wages,premiums,total\n{field},1000,2,3000.00,0.40,3000.40\n"
 }
 
+test "a name that a spreadsheet may take for a formula stays as it is in the payroll" {
+  name = each("=Ana", "+early", "-1", "@Dee")
+  agreement = Agreement { ..terms(), higher_rates: [HigherRate { name, percent: 125 }] }
+  row = Row { instructor: name, minutes_by_rate: [60, 0], wages: 24, premiums: 0 }
+  expect payroll_csv([row], agreement)
+    == "instructor,ordinary min,{name} min,wages,premiums,total\n{name},60,0,24.00,0.00,24.00\n"
+}
+
 expect payroll_csv([], terms()) == "instructor,ordinary min,wages,premiums,total\n"
 
 test "a statement shows every day, cancellation and warning, in order" {
