@@ -1,7 +1,7 @@
 // Says which rate a minute is owed, straight from the rules and a minute at a time. Only claims use
 // this, and it mustn't call the code that they check.
 import time
-import ./agreement { HigherRate, Overtime }
+import ./agreement { HigherRate, Overtime, Price }
 import ./blocks { Block, is_paid }
 import ./clock { ClockTime, Weekday }
 import ./rates { Rate }
@@ -63,6 +63,9 @@ pub spec fn percent_of(rate: Rate) -> Int {
   }
 }
 
+// In hundredths of a cent, for an instructor whose own rate is `own`.
+pub spec fn hourly_pay_of(rate: Rate, own: Price) -> Int { own.units * percent_of(rate) }
+
 // The rate at `index` covers the minute. Any other that does is lower, or as high and listed later.
 pub spec fn is_highest(rates: [Rate], index: Int, paid: [Block], minute: Int) -> Bool {
   0 <= index < rates.size and applies(rates[index], paid, minute) and every other in 0..rates.size {
@@ -77,9 +80,9 @@ pub spec fn count_highest(rates: [Rate], index: Int, paid: [Block], from: Int, t
   range_list(from, to).count(minute => is_highest(rates, index, paid, minute))
 }
 
-// Each number of minutes times its rate's percent, so that an ordinary hour comes to 6,000.
-pub spec fn weighted(minutes: [Int], rates: [Rate]) -> Int {
-  range_list(0, rates.size).sum(i => (minutes.get(i) else 0) * percent_of(rates[i]))
+// The wages for each rate's number of minutes, in 6,000ths of a cent.
+pub spec fn exact_wages(minutes: [Int], rates: [Rate], own: Price) -> Int {
+  range_list(0, rates.size).sum(i => (minutes.get(i) else 0) * hourly_pay_of(rates[i], own))
 }
 
 // How many of the blocks' minutes are owed the rate at `index`.

@@ -4,7 +4,7 @@ import ./agreement { Agreement, Money, Price, SplitDay, is_plain }
 import ./blocks { Block, are_in_order, paid_blocks }
 import ./bookings { Booking, paid_lessons }
 import ./dates
-import ./owed_rates { minutes_owed, percent_of, weighted }
+import ./owed_rates { exact_wages, hourly_pay_of, minutes_owed }
 import ./pools { Pools }
 import ./rates { Rate, minutes_by_rate, rates_of }
 
@@ -27,7 +27,7 @@ pub spec fn is_priced(day: Day, hourly_rate: Price, rates: [Rate], split_day: Sp
     and day.minutes_by_rate.size == rates.size
     and day.minutes_by_rate.sum() == day.paid_minutes
     and -3000
-      < day.wages.units * 6000 - hourly_rate.units * weighted(day.minutes_by_rate, rates)
+      < day.wages.units * 6000 - exact_wages(day.minutes_by_rate, rates, hourly_rate)
       <= 3000
     and day.premium_count == premiums_owed(day.blocks, split_day)
     and day.premiums.units == split_day.premium.units * day.premium_count
@@ -132,21 +132,21 @@ fn price_day(
 fn wages_for(minutes: [Int], rates: [Rate], hourly_rate: Price) -> Money {
   proved require minutes.size == rates.size, every count in minutes { count >= 0 }
 
-  claim -3000 < result.units * 6000 - hourly_rate.units * weighted(minutes, rates) <= 3000
+  claim -3000 < result.units * 6000 - exact_wages(minutes, rates, hourly_rate) <= 3000
   claim result.units >= plain_cents(minutes.sum(), hourly_rate)
   claim if rates is [:ordinary] { result.units == plain_cents(minutes.sum(), hourly_rate) }
 
-  var percent_minutes = 0
+  // This is in 6,000ths of a cent. For a block that lasts for years, it's too large for an Int.
+  var exact: i128 = 0
   for index, rate in rates {
-    invariant percent_minutes
-      == range_list(0, index).sum(i => (minutes.get(i) else 0) * percent_of(rates[i]))
-    invariant percent_minutes >= 100 * minutes[..index].sum() >= 0
+    invariant exact == range_list(0, index)
+      .sum(i => (minutes.get(i) else 0) * hourly_pay_of(rates[i], hourly_rate))
+    invariant exact >= 100 * hourly_rate.units * minutes[..index].sum() >= 0
 
-    percent_minutes += minutes[index] * rate.percent()
+    exact += i128(minutes[index]) * rate.hourly_pay(hourly_rate)
   }
 
-  // For a block that lasts for years, the product is too large for an Int.
-  Money.units(Int((i128(hourly_rate.units) * percent_minutes + 3000) / 6000))
+  Money.units(Int((exact + 3000) / 6000))
 }
 
 spec fn long_breaks_in(blocks: [Block], longest_short: Int) -> Int {

@@ -5,7 +5,7 @@ import ./bookings { Booking, owed_lessons, paid_lessons }
 import ./clock { Instant }
 import ./lessons { Lesson, a_tie_goes_to_the_later_date, came_from, in_order }
 import ./owed { Duty, bridges, duties_of, is_call, is_owed, owed_until, travel_before }
-import ./owed_rates { is_highest, minutes_owed, percent_of, weighted }
+import ./owed_rates { exact_wages, hourly_pay_of, is_highest, minutes_owed }
 import ./pay { Day, has_its_rates, is_priced, minutes_at, paid_days, plain_cents, premiums_owed }
 import ./pools { Pools }
 import ./rates { Rate, rates_of }
@@ -204,6 +204,7 @@ pub proof fn each_owed_minute_is_paid_at_its_highest_rate(
   }
 
   spec split_day = agreement.split_day
+  spec own = schedule.instructor.hourly_rate
 
   claim if schedule.statement(agreement, pools) returns statement
       and rates_of(agreement) returns rates {
@@ -219,15 +220,14 @@ pub proof fn each_owed_minute_is_paid_at_its_highest_rate(
       and rates_of(agreement) returns rates {
     days = statement.days
     premiums = split_day.premium.units * days.sum(day => premiums_owed(day.blocks, split_day))
-    percent_minutes = range_list(0, rates.size).sum(i => minutes_at(days, i) * percent_of(rates[i]))
-    rounding =
-      (total.units - premiums) * 6000 - schedule.instructor.hourly_rate.units * percent_minutes
+    exact = range_list(0, rates.size).sum(i => minutes_at(days, i) * hourly_pay_of(rates[i], own))
+    rounding = (total.units - premiums) * 6000 - exact
     -2999 * days.size <= rounding <= 3000 * days.size
   }
 
   if schedule.statement(agreement, pools) returns statement and rates_of(agreement) returns rates {
-    days_add_up(statement.days, schedule.instructor.hourly_rate, rates, split_day)
-    weights_add_up(statement.days, rates)
+    days_add_up(statement.days, own, rates, split_day)
+    wages_add_up_by_rate(statement.days, rates, own)
     if paid_blocks(lessons, agreement, pools) returns blocks {
       prove every minute: Instant {
         is_paid(blocks, minute) == is_owed(duties, agreement, minute)

@@ -1,9 +1,9 @@
 // Finds the rate at which each paid minute is paid.
-import ./agreement { Agreement, HigherRate, Overtime }
+import ./agreement { Agreement, HigherRate, Overtime, Price }
 import ./blocks { Block, are_in_order, is_paid }
 import ./clock { Instant, minutes_per_day, minutes_per_week }
 import ./owed_rates {
-  applies, count_highest, count_paid, is_highest, is_overtime, meets, minutes_owed, percent_of,
+  applies, count_highest, count_paid, hourly_pay_of, is_highest, is_overtime, meets, minutes_owed,
   week_began,
 }
 
@@ -25,6 +25,13 @@ pub fn Rate.percent(self) -> Int {
     :higher(higher) => higher.percent
     :overtime(overtime) => overtime.percent
   }
+}
+
+// What an hour pays someone whose own rate is `own`. It's in hundredths of a cent, and so is exact.
+pub fn Rate.hourly_pay(self, own: Price) -> Int {
+  claim result == hourly_pay_of(self, own)
+
+  own.units * @percent()
 }
 
 // Returns the agreement's rates in the order in which they're shown, which also settles ties.

@@ -46,34 +46,34 @@ proof fn blocks_count_the_rate(
   }
 }
 
-proof fn weights_add_up(days: [Day], rates: [Rate]) {
-  claim days.sum(day => weighted(day.minutes_by_rate, rates))
-    == range_list(0, rates.size).sum(i => minutes_at(days, i) * percent_of(rates[i]))
+proof fn wages_add_up_by_rate(days: [Day], rates: [Rate], own: Price) {
+  claim days.sum(day => exact_wages(day.minutes_by_rate, rates, own))
+    == range_list(0, rates.size).sum(i => minutes_at(days, i) * hourly_pay_of(rates[i], own))
 
   decreases rates.size
 
   last = rates.size - 1
   if last >= 0 {
-    weights_add_up(days, rates[..last])
-    last_rate_adds_its_weight(days, rates)
+    wages_add_up_by_rate(days, rates[..last], own)
+    last_rate_adds_its_wages(days, rates, own)
   }
 }
 
-proof fn last_rate_adds_its_weight(days: [Day], rates: [Rate]) {
+proof fn last_rate_adds_its_wages(days: [Day], rates: [Rate], own: Price) {
   require rates.size > 0
 
   spec last = rates.size - 1
 
-  claim days.sum(day => weighted(day.minutes_by_rate, rates))
-    == days.sum(day => weighted(day.minutes_by_rate, rates[..last]))
-      + minutes_at(days, last) * percent_of(rates[last])
+  claim days.sum(day => exact_wages(day.minutes_by_rate, rates, own))
+    == days.sum(day => exact_wages(day.minutes_by_rate, rates[..last], own))
+      + minutes_at(days, last) * hourly_pay_of(rates[last], own)
 
   if days.last() is some(final) {
-    last_rate_adds_its_weight(days[..days.size - 1], rates)
+    last_rate_adds_its_wages(days[..days.size - 1], rates, own)
     sum_same(
       range_list(0, last),
-      i => (final.minutes_by_rate.get(i) else 0) * percent_of(rates[i]),
-      i => (final.minutes_by_rate.get(i) else 0) * percent_of(rates[..last][i]),
+      i => (final.minutes_by_rate.get(i) else 0) * hourly_pay_of(rates[i], own),
+      i => (final.minutes_by_rate.get(i) else 0) * hourly_pay_of(rates[..last][i], own),
     )
   }
 }

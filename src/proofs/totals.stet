@@ -9,7 +9,7 @@ proof fn days_add_up(days: [Day], hourly_rate: Price, rates: [Rate], split_day: 
   claim minutes == days.flat_map(day => day.blocks).sum(block => block.paid_end - block.start)
   claim -2999 * days.size
     <= days.sum(day => day.wages.units) * 6000
-      - hourly_rate.units * days.sum(day => weighted(day.minutes_by_rate, rates))
+      - days.sum(day => exact_wages(day.minutes_by_rate, rates, hourly_rate))
     <= 3000 * days.size
   claim days.sum(day => day.premiums.units)
     == split_day.premium.units * days.sum(day => premiums_owed(day.blocks, split_day))
