@@ -51,13 +51,17 @@ pub type Dates = List<time.Date> where not it.is_empty(), "can't be empty"
 // Covers each minute that meets all the conditions that are given.
 pub data HigherRate {
   name: RateName,
-  percent: Percent,
+  percent: Percent? = none,
+  // A flat amount, which is paid in place of the instructor's own rate.
+  hourly_rate: Price? = none,
   days: Weekdays? = none,
   dates: Dates? = none,
   from: ClockTime? = none,
   until: ClockTime? = none,  // If this is earlier than `from`, the hours wrap round midnight.
 }
-  where (from is none) == (until is none), "needs both from and until, or neither",
+  where (percent is none) != (hourly_rate is none),
+    "needs either percent or hourly_rate, but not both",
+    (from is none) == (until is none), "needs both from and until, or neither",
     from is none or from != until, "from and until can't be the same time"
 
 // Covers the paid minutes of a week after the first `after_minutes`.

@@ -148,7 +148,10 @@ fn price_sheet(sheet: [Label], agreement: Agreement) -> List<Offer?> {
     var offers: List<Offer> = [Offer { column: 0, percent: 100 }]
     for index, rate in agreement.higher_rates {
       if meets(rate, minute) {
-        offers.push(Offer { column: index + 1, percent: rate.percent })
+        offers.push(Offer {
+          column: index + 1,
+          percent: rate.percent else panic("not a percentage"),
+        })
       }
     }
 

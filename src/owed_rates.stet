@@ -55,29 +55,80 @@ pub spec fn applies(rate: Rate, paid: [Block], minute: Int) -> Bool {
   }
 }
 
+pub spec fn flat_amount_of(rate: Rate) -> Price? {
+  if rate is :higher(higher) { higher.hourly_rate } else { none }
+}
+
+pub spec fn is_flat(rate: Rate) -> Bool { flat_amount_of(rate) is not none }
+
+// A flat rate pays no share of the instructor's own rate.
 pub spec fn percent_of(rate: Rate) -> Int {
   match rate {
     :ordinary => 100
-    :higher(higher) => higher.percent
+    :higher(higher) => higher.percent else 0
     :overtime(overtime) => overtime.percent
   }
 }
 
 // In hundredths of a cent, for an instructor whose own rate is `own`.
-pub spec fn hourly_pay_of(rate: Rate, own: Price) -> Int { own.units * percent_of(rate) }
-
-// The rate at `index` covers the minute. Any other that does is lower, or as high and listed later.
-pub spec fn is_highest(rates: [Rate], index: Int, paid: [Block], minute: Int) -> Bool {
-  0 <= index < rates.size and applies(rates[index], paid, minute) and every other in 0..rates.size {
-    if applies(rates[other], paid, minute) {
-      percent_of(rates[other]) < percent_of(rates[index])
-        or (percent_of(rates[other]) == percent_of(rates[index]) and other >= index)
-    }
+pub spec fn hourly_pay_of(rate: Rate, own: Price) -> Int {
+  if flat_amount_of(rate) is some(amount) {
+    amount.units * 100
+  } else {
+    own.units * percent_of(rate)
   }
 }
 
-pub spec fn count_highest(rates: [Rate], index: Int, paid: [Block], from: Int, to: Int) -> Int {
-  range_list(from, to).count(minute => is_highest(rates, index, paid, minute))
+// The rate at `index` is a percentage that covers the minute. Any other that does is lower, or as
+// high and listed later.
+pub spec fn is_highest_percentage(rates: [Rate], index: Int, paid: [Block], minute: Int) -> Bool {
+  0 <= index < rates.size
+    and not is_flat(rates[index])
+    and applies(rates[index], paid, minute)
+    and every other in 0..rates.size {
+      if not is_flat(rates[other]) and applies(rates[other], paid, minute) {
+        percent_of(rates[other]) < percent_of(rates[index])
+          or (percent_of(rates[other]) == percent_of(rates[index]) and other >= index)
+      }
+    }
+}
+
+// A minute can go to any flat rate that covers it, or to its highest percentage.
+pub spec fn competes(rates: [Rate], index: Int, paid: [Block], minute: Int) -> Bool {
+  if is_flat(rates[index]) {
+    applies(rates[index], paid, minute)
+  } else {
+    is_highest_percentage(rates, index, paid, minute)
+  }
+}
+
+// Ties go in the order listed, and the ordinary rate, which is at 0, comes after all the others.
+spec fn place_in_a_tie(rates: [Rate], index: Int) -> Int {
+  if index == 0 { rates.size } else { index }
+}
+
+// The rate at `index` competes for the minute. Any other that does pays less, or loses the tie.
+pub spec fn is_highest(rates: [Rate], own: Price, index: Int, paid: [Block], minute: Int) -> Bool {
+  0 <= index < rates.size
+    and competes(rates, index, paid, minute)
+    and every other in 0..rates.size {
+      if competes(rates, other, paid, minute) {
+        hourly_pay_of(rates[other], own) < hourly_pay_of(rates[index], own)
+          or (hourly_pay_of(rates[other], own) == hourly_pay_of(rates[index], own)
+            and place_in_a_tie(rates, other) >= place_in_a_tie(rates, index))
+      }
+    }
+}
+
+pub spec fn count_highest(
+  rates: [Rate],
+  own: Price,
+  index: Int,
+  paid: [Block],
+  from: Int,
+  to: Int,
+) -> Int {
+  range_list(from, to).count(minute => is_highest(rates, own, index, paid, minute))
 }
 
 // The wages for each rate's number of minutes, in 6,000ths of a cent.
@@ -86,6 +137,12 @@ pub spec fn exact_wages(minutes: [Int], rates: [Rate], own: Price) -> Int {
 }
 
 // How many of the blocks' minutes are owed the rate at `index`.
-pub spec fn minutes_owed(rates: [Rate], index: Int, paid: [Block], blocks: [Block]) -> Int {
-  blocks.sum(block => count_highest(rates, index, paid, block.start, block.paid_end))
+pub spec fn minutes_owed(
+  rates: [Rate],
+  own: Price,
+  index: Int,
+  paid: [Block],
+  blocks: [Block],
+) -> Int {
+  blocks.sum(block => count_highest(rates, own, index, paid, block.start, block.paid_end))
 }

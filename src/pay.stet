@@ -34,9 +34,14 @@ pub spec fn is_priced(day: Day, hourly_rate: Price, rates: [Rate], split_day: Sp
 }
 
 // Each of the day's minutes is counted under the highest rate that covers it.
-pub spec fn has_its_rates(day: Day, rates: [Rate], all_blocks: [Block]) -> Bool {
+pub spec fn has_its_rates(
+  day: Day,
+  hourly_rate: Price,
+  rates: [Rate],
+  all_blocks: [Block],
+) -> Bool {
   day.minutes_by_rate.size == rates.size and every i in 0..rates.size {
-    day.minutes_by_rate[i] == minutes_owed(rates, i, all_blocks, day.blocks)
+    day.minutes_by_rate[i] == minutes_owed(rates, hourly_rate, i, all_blocks, day.blocks)
   }
 }
 
@@ -72,7 +77,7 @@ pub fn paid_days(
   }
 
   claim every day in result {
-    has_its_rates(day, rates_of(agreement), result.flat_map(other => other.blocks))
+    has_its_rates(day, hourly_rate, rates_of(agreement), result.flat_map(other => other.blocks))
   }
 
   // No rate lowers a day's wages, and with none, they're just the minutes at the hourly rate.
@@ -108,14 +113,14 @@ fn price_day(
 
   claim result.blocks == blocks and result.date == blocks[0].date
   claim is_priced(result, hourly_rate, rates, split_day)
-    and has_its_rates(result, rates, all_blocks)
+    and has_its_rates(result, hourly_rate, rates, all_blocks)
   claim result.wages.units >= plain_cents(result.paid_minutes, hourly_rate)
   claim if rates.size == 1 {
     result.wages.units == plain_cents(result.paid_minutes, hourly_rate)
   }
 
   paid_minutes = blocks.sum(block => block.paid_end - block.start)
-  minutes = minutes_by_rate(blocks, all_blocks, rates)
+  minutes = minutes_by_rate(blocks, all_blocks, rates, hourly_rate)
   premium_count = count_premiums(blocks, split_day)
   Day {
     date: blocks[0].date,

@@ -1,7 +1,8 @@
+import ./agreement { HigherRate }
 import ./lessons { Lesson }
 import ./pools { Trip }
 import ./samples {
-  Draft, Place, RatesDraft, Tens, canceled, date, hours, lesson, rate, taught, terms, town,
+  Draft, Place, RatesDraft, Tens, canceled, date, flat, hours, lesson, rate, taught, terms, town,
 }
 
 fn days_of(lessons: [Lesson], agreement: Agreement = terms()) -> List<Day> {
@@ -52,6 +53,20 @@ test "wages at several rates are still rounded just once" {
   // The two hours come to 10.01 × 1.25 = 12.5125 and 10.01 × 1.33 = 13.3133.
   agreement = Agreement { ..terms(), higher_rates: [rate(125), hours("08:00", "09:00", 133)] }
   expect paid_days(taught([lesson("07:00")]), 10.01, agreement, town())[0].wages == 25.83
+}
+
+test "a flat rate pays the same whoever works it, but never less than their own rate" {
+  (own, wages): (Price, Money) = each((0, 68), (21.37, 68), (34, 68), (34.01, 68.02))
+  agreement = Agreement { ..terms(), higher_rates: [flat(34)] }
+  expect paid_days(taught([lesson("07:00")]), own, agreement, town())[0].wages == wages
+}
+
+test "wages at a flat rate and a percentage are rounded together" {
+  // A minute at 30.33 comes to 0.5055, and 119 minutes at 125% of 10.01 to 24.8165.
+  first_minute = HigherRate { ..hours("07:00", "07:01"), percent: none, hourly_rate: 30.33 }
+
+  agreement = Agreement { ..terms(), higher_rates: [rate(125), first_minute] }
+  expect paid_days(taught([lesson("07:00")]), 10.01, agreement, town())[0].wages == 25.32
 }
 
 test "a block of twenty years, at the highest rate of all, doesn't overflow" {

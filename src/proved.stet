@@ -210,8 +210,9 @@ pub proof fn each_owed_minute_is_paid_at_its_highest_rate(
       and rates_of(agreement) returns rates {
     paid = statement.days.flat_map(day => day.blocks)
     every i in 0..rates.size {
-      minutes_at(statement.days, i) == range_list(from, to)
-        .count(minute => is_owed(duties, agreement, minute) and is_highest(rates, i, paid, minute))
+      minutes_at(statement.days, i) == range_list(from, to).count(
+        minute => is_owed(duties, agreement, minute) and is_highest(rates, own, i, paid, minute)
+      )
     }
   }
 
@@ -242,15 +243,15 @@ pub proof fn each_owed_minute_is_paid_at_its_highest_rate(
       paid = statement.days.flat_map(day => day.blocks)
       prove every i in 0..rates.size {
         minutes_at(statement.days, i) == range_list(from, to).count(
-          minute => is_owed(duties, agreement, minute) and is_highest(rates, i, paid, minute)
+          minute => is_owed(duties, agreement, minute) and is_highest(rates, own, i, paid, minute)
         )
       } by {
-        days_count_the_rate(statement.days, rates, i, paid)
-        blocks_count_the_rate(paid, rates, i, paid, from, to)
+        days_count_the_rate(statement.days, rates, own, i, paid)
+        blocks_count_the_rate(paid, rates, own, i, paid, from, to)
         count_same(
           range_list(from, to),
-          minute => is_paid(paid, minute) and is_highest(rates, i, paid, minute),
-          minute => is_owed(duties, agreement, minute) and is_highest(rates, i, paid, minute),
+          minute => is_paid(paid, minute) and is_highest(rates, own, i, paid, minute),
+          minute => is_owed(duties, agreement, minute) and is_highest(rates, own, i, paid, minute),
         )
       }
     }

@@ -19,11 +19,18 @@ pub fn Rate.name(self) -> Str {
   }
 }
 
-pub fn Rate.percent(self) -> Int {
+// A share of the instructor's own rate, or an amount an hour that's the same for everyone.
+pub type Amount = percent(Int) | flat(Price)
+
+pub fn Rate.amount(self) -> Amount {
   match self {
-    :ordinary => 100
-    :higher(higher) => higher.percent
-    :overtime(overtime) => overtime.percent
+    :ordinary => :percent(100)
+    :higher(higher) => if higher.percent is some(percent) {
+      :percent(percent)
+    } else {
+      :flat(higher.hourly_rate else panic("a higher rate has a percent or an hourly rate"))
+    }
+    :overtime(overtime) => :percent(overtime.percent)
   }
 }
 
@@ -31,10 +38,14 @@ pub fn Rate.percent(self) -> Int {
 pub fn Rate.hourly_pay(self, own: Price) -> Int {
   claim result == hourly_pay_of(self, own)
 
-  own.units * @percent()
+  match @amount() {
+    :percent(percent) => own.units * percent
+    :flat(amount) => amount.units * 100
+  }
 }
 
-// Returns the agreement's rates in the order in which they're shown, which also settles ties.
+// Returns the agreement's rates in the order in which they're shown, which also settles ties
+// among the higher rates and overtime.
 pub fn rates_of(agreement: Agreement) -> List<Rate> {
   spec listed = agreement.higher_rates
 
@@ -50,13 +61,14 @@ pub fn rates_of(agreement: Agreement) -> List<Rate> {
 }
 
 // Returns how many of a day's minutes are paid at each of the rates. Overtime depends on the
-// rest of the week, so `paid` has all of the instructor's blocks, in order.
-pub fn minutes_by_rate(day: [Block], paid: [Block], rates: [Rate]) -> List<Int> {
+// rest of the week, so `paid` has all of the instructor's blocks, in order. `own` is their own
+// hourly rate, which decides whether a flat rate pays them most.
+pub fn minutes_by_rate(day: [Block], paid: [Block], rates: [Rate], own: Price) -> List<Int> {
   require rates.first() is some(:ordinary)
   proved require are_in_order(paid), every block in day { block.start <= block.paid_end }
 
   claim result.size == rates.size
-  claim every i in 0..rates.size { result[i] == minutes_owed(rates, i, paid, day) }
+  claim every i in 0..rates.size { result[i] == minutes_owed(rates, own, i, paid, day) }
   claim every count in result { count >= 0 }
   claim result.sum() == day.sum(block => block.paid_end - block.start)
 
@@ -68,15 +80,15 @@ pub fn minutes_by_rate(day: [Block], paid: [Block], rates: [Rate]) -> List<Int> 
     while at < block.paid_end {
       invariant every i in 0..rates.size {
         minutes[i]
-          == minutes_owed(rates, i, paid, day[..done])
-            + count_highest(rates, i, paid, block.start, at)
+          == minutes_owed(rates, own, i, paid, day[..done])
+            + count_highest(rates, own, i, paid, block.start, at)
       }
 
       invariant minutes.sum()
         == day[..done].sum(other => other.paid_end - other.start) + at - block.start
 
-      (index, until) = highest_rate(rates, paid, at, block.paid_end)
-      proof a_run_has_one_rate(rates, index, paid, block.start, at, until)
+      (index, until) = highest_rate(rates, own, paid, at, block.paid_end)
+      proof a_run_has_one_rate(rates, own, index, paid, block.start, at, until)
       minutes[index] += until - at
       at = until
     }
@@ -86,23 +98,47 @@ pub fn minutes_by_rate(day: [Block], paid: [Block], rates: [Rate]) -> List<Int> 
 }
 
 // Returns the position of the rate that's paid from `at`, and an instant up to which it lasts.
-fn highest_rate(rates: [Rate], paid: [Block], at: Instant, end: Instant) -> (Int, Instant) {
+fn highest_rate(
+  rates: [Rate],
+  own: Price,
+  paid: [Block],
+  at: Instant,
+  end: Instant,
+) -> (Int, Instant) {
   proved require rates.first() is some(:ordinary), are_in_order(paid), at < end
 
   claim 0 <= result.0 < rates.size and at < result.1 <= end
-  claim every minute in at..result.1 { is_highest(rates, result.0, paid, minute) }
+  claim every minute in at..result.1 { is_highest(rates, own, result.0, paid, minute) }
 
-  var highest = 0, until = end
+  // Percentages are compared as such, since on an hourly rate of 0.00 they all pay the same.
+  var best_percentage = 0, percent = 100, best_flat: Int? = none, flat: Price = 0, until = end
   for index in 1..rates.size {
-    // Among the rates so far, none starts or stops covering minutes before `until`.
-    invariant every minute in at..until { is_highest(rates[..index], highest, paid, minute) }
-
     coverage = rates[index].coverage(paid, at)
-    if coverage.is_covered and rates[index].percent() > rates[highest].percent() { highest = index }
     until = min(until, coverage.until)
+    if not coverage.is_covered { continue }
+    match rates[index].amount() {
+      :percent(offered) => if offered > percent {
+        best_percentage = index
+        percent = offered
+      }
+      :flat(offered) => if best_flat is none or offered > flat {
+        best_flat = index
+        flat = offered
+      }
+    }
   }
 
-  (highest, until)
+  if best_flat is some(index) and beats(rates, index, best_percentage, own) {
+    return (index, until)
+  }
+
+  (best_percentage, until)
+}
+
+// A tie goes to the first listed, but the ordinary rate isn't one that the agreement lists.
+fn beats(rates: [Rate], index: Int, other: Int, own: Price) -> Bool {
+  lead = rates[index].hourly_pay(own) - rates[other].hourly_pay(own)
+  lead > 0 or (lead == 0 and (other == 0 or index < other))
 }
 
 // Whether a rate covers a minute. The answer is the same for each later minute before `until`.

@@ -10,7 +10,7 @@ import ./lessons { Lesson }
 import ./pay { Day }
 import ./payroll { Row }
 import ./quotes { Quote }
-import ./rates { Rate, rates_of }
+import ./rates { Amount, Rate, rates_of }
 import ./roster { Statement }
 import ./warnings { Warning }
 
@@ -131,11 +131,18 @@ fn rates_text(day: Day, rates: [Rate]) -> Text {
   for index, rate in rates {
     minutes = day.minutes_by_rate[index]
     if minutes == 0 { continue }
-    percent = if rate is :ordinary { "" } else { " at {rate.percent()}%" }
-    parts.push("{rate.name()} {minutes}{percent}")
+    amount = if rate is :ordinary { "" } else { " at {amount_text(rate.amount())}" }
+    parts.push("{rate.name()} {minutes}{amount}")
   }
 
   parts.join(", ")
+}
+
+fn amount_text(amount: Amount) -> Text {
+  match amount {
+    :percent(percent) => "{percent}%"
+    :flat(hourly_rate) => "{hourly_rate} an hour"
+  }
 }
 
 fn cancellation_text(booking: Booking, agreement: Agreement) -> Text {

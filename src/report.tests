@@ -1,7 +1,7 @@
 import ./agreement { HigherRate, WaterLimits }
 import ./blocks { paid_blocks }
 import ./roster { Instructor, Roster, Schedule }
-import ./samples { canceled, date, example_json, lesson, taught, terms, town }
+import ./samples { canceled, date, example_json, flat, lesson, rate, taught, terms, town }
 
 test "a block names its pools, and marks a time on another date" {
   lessons = [lesson("00:05"), lesson("23:00"), lesson("23:50", pool: "School")]
@@ -45,6 +45,21 @@ test "a rate's name adds no line to a statement" {
     Schedule { instructor, bookings: taught([lesson("07:00")]) }.statement(agreement, town())
   expect statement_text(statement, agreement).lines()[3]
     == "    Rates: late\u{fffd}  Pay: 999 120 at 125%"
+}
+
+test "a flat rate is shown in its listed place, with two decimal places" {
+  rates = rates_of(Agreement { ..terms(), higher_rates: [flat(34), rate(150)] })
+  day = Day {
+    date: date(11),
+    blocks: [],
+    paid_minutes: 120,
+    minutes_by_rate: [40, 60, 20],
+    wages: 62,
+    premium_count: 0,
+    premiums: 0,
+  }
+
+  expect rates_text(day, rates) == "ordinary 40, flat 60 at 34.00 an hour, special 20 at 150%"
 }
 
 test "a payroll field is quoted just for a comma or a double quote, and adds no line" {

@@ -58,11 +58,25 @@ test "a higher rate is read with all its conditions" {
   expect week.statements()[0].days[0].minutes_by_rate == [140, 140]
 }
 
+test "a flat rate has the limits of an instructor's hourly rate" {
+  amount = each("0", "26.88", "10000000")
+  expect refusal_of(`"higher_rates": [{"name": "late", "hourly_rate": ` + amount + "}]")
+    == "accepted"
+}
+
+const one_amount = `": needs either percent or hourly_rate, but not both`
+
 test "a bad higher rate is refused, saying what's wrong" {
   (fields, message) = each(
     (`"percent": 100`, `.percent": must be 101 to 1000`),
     (`"percent": 1001`, `.percent": must be 101 to 1000`),
     (`"percent": 125.5`, `.percent": must be a whole number`),
+    (`"hourly_rate": -0.01`, `.hourly_rate": must be 0 to 10000000`),
+    (`"hourly_rate": 10000000.01`, `.hourly_rate": must be 0 to 10000000`),
+    (`"hourly_rate": 34.005`, `.hourly_rate": must have at most 2 digits after the point`),
+    (`"percent": 150, "hourly_rate": 34`, one_amount),
+    (`"days": ["Mon"]`, one_amount),
+    (`"percent": null, "hourly_rate": null`, one_amount),
     (`"percent": 101, "days": []`, `.days": can't be empty`),
     (`"percent": 101, "days": ["mon"]`, `.days[0]": must be Mon, Tue, Wed, Thu, Fri, Sat or Sun`),
     (`"percent": 101, "dates": []`, `.dates": can't be empty`),
@@ -106,5 +120,7 @@ test "bad overtime is refused, saying what's wrong" {
     == field + `percent": must be 101 to 1000`
   expect refusal_of(overtime_json(0, 150, "Monday"))
     == field + `week_starts": must be Mon, Tue, Wed, Thu, Fri, Sat or Sun`
+  expect refusal_of(overtime_json(0, 150, "Mon").replace("percent", "hourly_rate"))
+    == `"agreement.overtime": line 8: the name at column 38 isn't allowed here`
   expect refusal_of(`"overtime": {"after_minutes": 0, "percent": 150}`).contains("week_starts")
 }

@@ -1,6 +1,6 @@
 // Short ways for tests to write their values.
 import time
-import ./agreement { Agreement, Changing, HigherRate, Overtime, SplitDay, WaterLimits }
+import ./agreement { Agreement, Changing, HigherRate, Overtime, Price, SplitDay, WaterLimits }
 import ./bookings { Booking }
 import ./clock { ClockTime, Instant, Weekday }
 import ./lessons { Lesson }
@@ -34,6 +34,8 @@ pub fn terms(changing: Int = 0) -> Agreement {
 }
 
 pub fn rate(percent: Int) -> HigherRate { HigherRate { name: "special", percent } }
+
+pub fn flat(hourly_rate: Price) -> HigherRate { HigherRate { name: "flat", hourly_rate } }
 
 pub fn hours(from: Str, until: Str, percent: Int = 125) -> HigherRate {
   HigherRate { ..rate(percent), from: clock_time(from), until: clock_time(until) }

@@ -1,20 +1,21 @@
 // Why a statement's days add up to the minutes that are owed at each rate.
 part of proved
 
-proof fn days_count_the_rate(days: [Day], rates: [Rate], index: Int, paid: [Block]) {
-  require 0 <= index < rates.size, every day in days { has_its_rates(day, rates, paid) }
+proof fn days_count_the_rate(days: [Day], rates: [Rate], own: Price, index: Int, paid: [Block]) {
+  require 0 <= index < rates.size, every day in days { has_its_rates(day, own, rates, paid) }
 
   claim minutes_at(days, index)
-    == minutes_owed(rates, index, paid, days.flat_map(day => day.blocks))
+    == minutes_owed(rates, own, index, paid, days.flat_map(day => day.blocks))
 
   if days.size > 0 {
-    days_count_the_rate(days[..days.size - 1], rates, index, paid)
+    days_count_the_rate(days[..days.size - 1], rates, own, index, paid)
   }
 }
 
 proof fn blocks_count_the_rate(
   blocks: [Block],
   rates: [Rate],
+  own: Price,
   index: Int,
   paid: [Block],
   from: Int,
@@ -25,21 +26,21 @@ proof fn blocks_count_the_rate(
 
   decreases blocks.size
 
-  claim minutes_owed(rates, index, paid, blocks) == range_list(from, to)
-    .count(minute => is_paid(blocks, minute) and is_highest(rates, index, paid, minute))
+  claim minutes_owed(rates, own, index, paid, blocks) == range_list(from, to)
+    .count(minute => is_paid(blocks, minute) and is_highest(rates, own, index, paid, minute))
 
   if blocks.last() is some(last) {
     earlier = blocks[..blocks.size - 1]
-    blocks_count_the_rate(earlier, rates, index, paid, from, last.start)
+    blocks_count_the_rate(earlier, rates, own, index, paid, from, last.start)
     count_same(
       range_list(from, last.start),
-      minute => is_paid(blocks, minute) and is_highest(rates, index, paid, minute),
-      minute => is_paid(earlier, minute) and is_highest(rates, index, paid, minute),
+      minute => is_paid(blocks, minute) and is_highest(rates, own, index, paid, minute),
+      minute => is_paid(earlier, minute) and is_highest(rates, own, index, paid, minute),
     )
     count_same(
       range_list(last.start, last.paid_end),
-      minute => is_paid(blocks, minute) and is_highest(rates, index, paid, minute),
-      minute => is_highest(rates, index, paid, minute),
+      minute => is_paid(blocks, minute) and is_highest(rates, own, index, paid, minute),
+      minute => is_highest(rates, own, index, paid, minute),
     )
     range_list_join(from, last.start, to)
     range_list_join(last.start, last.paid_end, to)
