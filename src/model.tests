@@ -128,9 +128,14 @@ fn meets(rate: HigherRate, minute: Int) -> Bool {
 }
 
 // A rate that covers a minute. The columns are ordinary, then each higher rate, then overtime.
-data Offer { column: Int, percent: Int }
+// What it pays an hour is in hundredths of a cent.
+data Offer { column: Int, percent: Int?, hourly: Int }
 
-fn price_sheet(sheet: [Label], agreement: Agreement) -> List<Offer?> {
+fn share(column: Int, percent: Int, own: Price) -> Offer {
+  Offer { column, percent, hourly: own.units * percent }
+}
+
+fn price_sheet(sheet: [Label], agreement: Agreement, own: Price) -> List<Offer?> {
   var prices = List<Offer?>(), paid_this_week = 0
   for minute, label in sheet {
     if agreement.overtime is some(overtime)
@@ -145,21 +150,22 @@ fn price_sheet(sheet: [Label], agreement: Agreement) -> List<Offer?> {
     }
 
     paid_this_week += 1
-    var offers: List<Offer> = [Offer { column: 0, percent: 100 }]
+    var offers = List<Offer>()
     for index, rate in agreement.higher_rates {
-      if meets(rate, minute) {
-        offers.push(Offer {
-          column: index + 1,
-          percent: rate.percent else panic("not a percentage"),
-        })
+      if not meets(rate, minute) { continue }
+      if rate.percent is some(percent) { offers.push(share(index + 1, percent, own)) }
+      if rate.hourly_rate is some(amount) and amount >= own {
+        offers.push(Offer { column: index + 1, percent: none, hourly: amount.units * 100 })
       }
     }
 
     if agreement.overtime is some(overtime) and paid_this_week > overtime.after_minutes {
-      offers.push(Offer { column: agreement.higher_rates.size + 1, percent: overtime.percent })
+      offers.push(share(agreement.higher_rates.size + 1, overtime.percent, own))
     }
 
-    prices.push(offers.min_by(offer => (-offer.percent, offer.column)))
+    top_percent = offers.filter_map(offer => offer.percent).max()
+    offers.retain(offer => offer.percent is none or offer.percent == top_percent)
+    prices.push(offers.min_by(offer => (-offer.hourly, offer.column)) else share(0, 100, own))
   }
 
   prices
@@ -168,11 +174,13 @@ fn price_sheet(sheet: [Label], agreement: Agreement) -> List<Offer?> {
 test "each day is paid for its minutes on the time sheet, each at its own rate" (
   drafts: List<Draft>,
   rates: RatesDraft,
-  hourly_rate: Price,
+  any_rate: Price,
 ) {
+  // On 0.00 every percentage pays the same, and on 24.00 each is a whole number of cents.
+  hourly_rate: Price = each(any_rate, 0, 24)
   lessons = drafts.map(draft => draft.lesson())
-  agreement = rates.terms()
-  prices = price_sheet(time_sheet(lessons, agreement), agreement)
+  agreement = rates.terms(hourly_rate)
+  prices = price_sheet(time_sheet(lessons, agreement), agreement, hourly_rate)
   origin = samples.at("00:00", day: 10)
   columns = 1 + agreement.higher_rates.size + Int(agreement.overtime is not none)
   for day in pay.paid_days(taught(lessons), hourly_rate, agreement, town()) {
@@ -181,7 +189,7 @@ test "each day is paid for its minutes on the time sheet, each at its own rate" 
       for minute in block.start..block.paid_end {
         price = prices[minute - origin] else panic("an unpaid minute is in a block")
         minutes[price.column] += 1
-        exact += hourly_rate.units * price.percent
+        exact += price.hourly
       }
     }
 

@@ -44,7 +44,7 @@ test "two periods add up to the statement, to the cent" (
   rates: RatesDraft,
   hourly_rate: Price,
 ) {
-  var agreement = rates.terms()
+  var agreement = rates.terms(hourly_rate)
   for index, edit rate in agreement.higher_rates { rate.name = "rate {index}" }
   week = roster_of(drafts.map(draft => draft.lesson()), agreement, hourly_rate)
   statement = week.statements()[1]

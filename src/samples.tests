@@ -1,6 +1,8 @@
 // Short ways for tests to write their values.
 import time
-import ./agreement { Agreement, Changing, HigherRate, Overtime, Price, SplitDay, WaterLimits }
+import ./agreement {
+  Agreement, Changing, HigherRate, Money, Overtime, Price, SplitDay, WaterLimits,
+}
 import ./bookings { Booking }
 import ./clock { ClockTime, Instant, Weekday }
 import ./lessons { Lesson }
@@ -91,8 +93,19 @@ pub type Step = Int where 0 <= it <= 3
 
 fn percent_at(step: Step) -> Int { [101, 133, 150, 1000][step] }
 
+// Generated flat rates are within a cent of what a percentage pays, or of the instructor's own
+// rate.
+pub type Cent = Int where -1 <= it <= 1
+pub data FlatDraft { step: Step?, off_by: Cent }
+
+fn FlatDraft.amount(self, own: Price) -> Price {
+  percent = @step.map(step => percent_at(step)) else 100
+  Money.units((own.units * percent / 100 + @off_by).clamp(0, 1_000_000_000))
+}
+
 pub data RateDraft {
   step: Step,
+  flat: FlatDraft?,
   days: List<Weekday>,
   days_after_tenth: List<Step>,
   from: Hour,
@@ -100,8 +113,8 @@ pub data RateDraft {
   nudge: Nudge,
 }
 
-pub fn RateDraft.rate(self) -> HigherRate {
-  var made = rate(percent_at(@step))
+pub fn RateDraft.rate(self, own: Price) -> HigherRate {
+  var made = if @flat is some(draft) { flat(draft.amount(own)) } else { rate(percent_at(@step)) }
   if not @days.is_empty() { made.days = @days }
   if not @days_after_tenth.is_empty() {
     made.dates = @days_after_tenth.map(days => date(10 + days))
@@ -116,10 +129,10 @@ pub data OvertimeDraft { after: Tens, nudge: Nudge, step: Step, week_starts: Wee
 
 pub data RatesDraft { higher: List<RateDraft>, overtime: OvertimeDraft? }
 
-pub fn RatesDraft.terms(self) -> Agreement {
+pub fn RatesDraft.terms(self, own: Price = 24) -> Agreement {
   Agreement {
     ..terms(changing: 10),
-    higher_rates: @higher.map(draft => draft.rate()),
+    higher_rates: @higher.map(draft => draft.rate(own)),
     overtime: @overtime.map(draft => Overtime {
       after_minutes: draft.after * 30 + draft.nudge,
       percent: percent_at(draft.step),
