@@ -319,3 +319,171 @@ test "payroll fails as pay does for a bad or unreadable roster" with scenarios {
     expect run_command("payroll x {dates}") == refusal(2, `"x": no such file or folder`)
   })
 }
+
+const new_year = `{"name": "holiday", "hourly_rate": 34, "dates": ["2027-01-01"]}`
+const late = `{"name": "evening", "percent": 150, "from": "19:00", "until": "07:00"}`
+
+test "pay gives everyone the same flat rate, for every kind of paid minute" with scenarios {
+  lessons = [
+    entry(1, "09:00", 30),
+    entry(1, "16:00", 30, notice: 60),
+    entry(1, "09:00", 30, "Ben"),
+    entry(2, "09:00", 30, "Ben"),
+  ]
+  input = roster_json([higher_rates([new_year])], [("Ana", "24"), ("Ben", "21.5")], lessons)
+  stdout = """
+    Ana, at 24.00 an hour
+      2027-01-01: 136.00 for 240 min + 12.50 for 1 long break = 148.50
+        08:50-10:50 at Lido: lessons 30, changing 20, top-up 70
+        15:50-17:50 at Lido: lessons 30, changing 20, top-up 70
+        Rates: holiday 240 at 34.00 an hour
+      Canceled: 2027-01-01: 16:00-16:30 at Lido, too late, so paid
+      Pay: 148.50
+
+    Ben, at 21.50 an hour
+      2027-01-01: 68.00 for 120 min
+        08:50-10:50 at Lido: lessons 30, changing 20, top-up 70
+        Rates: holiday 120 at 34.00 an hour
+      2027-01-02: 43.00 for 120 min
+        08:50-10:50 at Lido: lessons 30, changing 20, top-up 70
+      Pay: 111.00
+
+    Total pay: 259.50
+
+    """
+  with_tool(() => {
+    expect run_command("pay -", input: input) == CommandResult { stdout }
+  })
+}
+
+test "pay gives each instructor whichever rate pays them most" with scenarios {
+  lessons = [entry(1, "18:30", 60), entry(1, "18:30", 60, "Ben")]
+  input = roster_json([higher_rates([new_year, late])], [("Ana", "24"), ("Ben", "21.5")], lessons)
+  stdout = """
+    Ana, at 24.00 an hour
+      2027-01-01: 70.67 for 120 min
+        18:20-20:20 at Lido: lessons 60, changing 20, top-up 40
+        Rates: holiday 40 at 34.00 an hour, evening 80 at 150%
+      Pay: 70.67
+
+    Ben, at 21.50 an hour
+      2027-01-01: 68.00 for 120 min
+        18:20-20:20 at Lido: lessons 60, changing 20, top-up 40
+        Rates: holiday 120 at 34.00 an hour
+      Pay: 68.00
+
+    Total pay: 138.67
+
+    """
+  with_tool(() => {
+    expect run_command("pay -", input: input) == CommandResult { stdout }
+  })
+}
+
+test "pay prefers a flat rate that's ahead by half a cent" with scenarios {
+  rates = higher_rates([evening, new_year.replace("34", "26.88")])
+  input = roster_json([rates], [("Ben", "21.5")], [entry(1, "23:00", 30, "Ben")])
+  stdout = """
+    Ben, at 21.50 an hour
+      2027-01-01: 53.76 for 120 min
+        22:50-00:50(+1d) at Lido: lessons 30, changing 20, top-up 70
+        Rates: evening 50 at 125%, holiday 70 at 26.88 an hour
+      Pay: 53.76
+
+    Total pay: 53.76
+
+    """
+  with_tool(() => {
+    expect run_command("pay -", input: input) == CommandResult { stdout }
+  })
+}
+
+test "pay keeps an instructor's own rate where a flat rate is lower" with scenarios {
+  lessons = [entry(1, "09:00", 30), entry(1, "09:00", 30, "Ben")]
+  input = roster_json([higher_rates([new_year])], [("Ana", "40"), ("Ben", "34")], lessons)
+  stdout = """
+    Ana, at 40.00 an hour
+      2027-01-01: 80.00 for 120 min
+        08:50-10:50 at Lido: lessons 30, changing 20, top-up 70
+      Pay: 80.00
+
+    Ben, at 34.00 an hour
+      2027-01-01: 68.00 for 120 min
+        08:50-10:50 at Lido: lessons 30, changing 20, top-up 70
+        Rates: holiday 120 at 34.00 an hour
+      Pay: 68.00
+
+    Total pay: 148.00
+
+    """
+  with_tool(() => {
+    expect run_command("pay -", input: input) == CommandResult { stdout }
+  })
+}
+
+test "payroll has a column for a flat rate, which ties as any other does" with scenarios {
+  flat_weekend = `{"name": "weekend", "hourly_rate": 36, "days": ["Sat", "Sun"]}`
+  input = roster_json(
+    [higher_rates([late, flat_weekend]), overtime_json(180, 150, "Mon")],
+    [("Ana", "24"), ("Ben", "21.5"), ("Cleo", "26")],
+    ["Ana", "Ben", "Cleo"].flat_map(who => [
+      entry(15, "09:00", 60, who),
+      entry(16, "17:40", 60, who),
+    ]),
+  )
+  stdout = """
+    instructor,ordinary min,evening min,weekend min,overtime min,wages,premiums,total
+    Ana,120,30,90,0,120.00,0.00,120.00
+    Ben,120,0,120,0,115.00,0.00,115.00
+    Cleo,120,30,60,30,127.00,0.00,127.00
+
+    """
+  with_tool(() => {
+    expect run_command("payroll - --from 2027-01-11 --to 2027-01-17", input: input)
+      == CommandResult { stdout }
+  })
+}
+
+test "a quote prices a lesson at a flat rate" with scenarios {
+  input = roster_json(
+    [higher_rates([new_year])],
+    [("Ana", "24"), ("Ben", "21.5"), ("Cleo", "22")],
+    [entry(1, "09:00", 30, "Cleo")],
+  )
+  stdout = """
+    Cleo: 51.00, for 90 more paid min
+    Ana: 68.00, for 120 more paid min
+    Ben: 68.00, for 120 more paid min
+
+    """
+  with_tool(() => {
+    expect run_command(
+      "quote - --date 2027-01-01 --start 10:30 --minutes 45 --pool Lido",
+      input: input,
+    ) == CommandResult { stdout }
+  })
+}
+
+test "a rate with both a percent and an hourly rate, or neither, exits with 1" with scenarios {
+  fields = each(`"hourly_rate": 34, "percent": 150,`, "")
+  rates = higher_rates([new_year.replace(`"hourly_rate": 34,`, fields)])
+  input = roster_json([rates], [("Ana", "24"), ("Ben", "21.5")], [])
+  message = `"agreement.higher_rates[0]": needs either percent or hourly_rate, but not both`
+  with_tool(() => {
+    expect run_command("pay -", input: input) == refusal(1, message)
+  })
+}
+
+test "payroll keeps names that start like a formula" with scenarios {
+  early = `{"name": "+early", "hourly_rate": 30.25, "from": "05:00", "until": "07:00"}`
+  input = roster_json([higher_rates([early])], [("@Dee", "20")], [entry(11, "06:45", 30, "@Dee")])
+  stdout = """
+    instructor,ordinary min,+early min,wages,premiums,total
+    @Dee,95,25,44.27,0.00,44.27
+
+    """
+  with_tool(() => {
+    expect run_command("payroll - --from 2027-01-11 --to 2027-01-11", input: input)
+      == CommandResult { stdout }
+  })
+}
