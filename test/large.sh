@@ -51,6 +51,20 @@ expect_line "    Rates: ordinary 230, evening 10 at 125%, overtime 20 at 150%"
 "$PROGRAM" quote rates.json --date 2027-02-01 --start 12:00 --minutes 30 --pool Lido > out
 expect_line "N200: 59.50, for 120 more paid min"
 
+# A flat 33.00 on Sundays beats the evening's 30.00, but not the overtime's 36.00. So in February it
+# takes 240 minutes of each of four Sundays.
+sunday='{"name": "Sunday", "hourly_rate": 33, "days": ["Sun"]},'
+sed "s/\"higher_rates\": \[/&$sunday/" rates.json > flat.json
+"$PROGRAM" payroll flat.json --from 2027-02-01 --to 2027-02-28 > out
+expect_line "N200,6000,960,240,80,3096.00,350.00,3446.00"
+"$PROGRAM" pay flat.json > out
+expect_line "    Rates: Sunday 240 at 33.00 an hour, overtime 20 at 150%"
+
+# This is paid 66.00 at the flat rate, moves 120 later minutes up to overtime for 6.00 more, and ends
+# a long break that earned 12.50.
+"$PROGRAM" quote flat.json --date 2027-02-07 --start 12:00 --minutes 30 --pool Lido > out
+expect_line "N200: 59.50, for 120 more paid min"
+
 # A reader that stops early ends the program quietly, and not with success.
 { "$PROGRAM" pay year.json 2> errors || echo $? > out; } | head -n 1 > /dev/null
 expect_line 141
@@ -85,3 +99,9 @@ rates="$rates"' "overtime": {"after_minutes": 0, "percent": 200, "week_starts": 
 sed "s/\"water\":/$rates &/" extreme.json > rates.json
 "$PROGRAM" payroll rates.json --from 0000-01-01 --to 9999-12-31 > out
 expect_line "Ana,0,2880,5760,6720000000.00,0.00,6720000000.00"
+
+# The largest flat rate is paid in full to someone whose own rate is nothing.
+rates='"higher_rates": [{"name": "all", "hourly_rate": 10000000}],'
+sed -e 's/"hourly_rate": 10000000/"hourly_rate": 0/' -e "s/\"water\":/$rates &/" extreme.json > flat.json
+"$PROGRAM" payroll flat.json --from 0000-01-01 --to 9999-12-31 > out
+expect_line "Ana,0,8640,1440000000.00,0.00,1440000000.00"
