@@ -136,6 +136,13 @@ pub spec fn exact_wages(minutes: [Int], rates: [Rate], own: Price) -> Int {
   range_list(0, rates.size).sum(i => (minutes.get(i) else 0) * hourly_pay_of(rates[i], own))
 }
 
+// No minute is counted under a rate that pays less than the instructor's own.
+pub spec fn pays_no_less(minutes: [Int], rates: [Rate], own: Price) -> Bool {
+  minutes.size == rates.size and every i in 0..rates.size {
+    minutes[i] == 0 or hourly_pay_of(rates[i], own) >= own.units * 100
+  }
+}
+
 // How many of the blocks' minutes are owed the rate at `index`.
 pub spec fn minutes_owed(
   rates: [Rate],

@@ -4,7 +4,7 @@ import ./agreement { Agreement, Money, Price, SplitDay, is_plain }
 import ./blocks { Block, are_in_order, paid_blocks }
 import ./bookings { Booking, paid_lessons }
 import ./dates
-import ./owed_rates { exact_wages, hourly_pay_of, minutes_owed }
+import ./owed_rates { exact_wages, hourly_pay_of, minutes_owed, pays_no_less }
 import ./pools { Pools }
 import ./rates { Rate, minutes_by_rate, rates_of }
 
@@ -136,6 +136,7 @@ fn price_day(
 // Rounds to the nearest cent, and half a cent goes to the instructor.
 fn wages_for(minutes: [Int], rates: [Rate], hourly_rate: Price) -> Money {
   proved require minutes.size == rates.size, every count in minutes { count >= 0 }
+  proved require pays_no_less(minutes, rates, hourly_rate)
 
   claim -3000 < result.units * 6000 - exact_wages(minutes, rates, hourly_rate) <= 3000
   claim result.units >= plain_cents(minutes.sum(), hourly_rate)

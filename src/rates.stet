@@ -4,7 +4,7 @@ import ./blocks { Block, are_in_order, is_paid }
 import ./clock { Instant, minutes_per_day, minutes_per_week }
 import ./owed_rates {
   applies, count_highest, count_paid, hourly_pay_of, is_highest, is_overtime, meets, minutes_owed,
-  week_began,
+  pays_no_less, percent_of, flat_amount_of, is_flat, is_highest_percentage, week_began,
 }
 
 part proofs/coverage
@@ -70,6 +70,7 @@ pub fn minutes_by_rate(day: [Block], paid: [Block], rates: [Rate], own: Price) -
   claim result.size == rates.size
   claim every i in 0..rates.size { result[i] == minutes_owed(rates, own, i, paid, day) }
   claim every count in result { count >= 0 }
+  claim pays_no_less(result, rates, own)
   claim result.sum() == day.sum(block => block.paid_end - block.start)
 
   var minutes = List.filled(rates.size, 0)
@@ -108,11 +109,24 @@ fn highest_rate(
   proved require rates.first() is some(:ordinary), are_in_order(paid), at < end
 
   claim 0 <= result.0 < rates.size and at < result.1 <= end
+  claim hourly_pay_of(rates[result.0], own) >= own.units * 100
   claim every minute in at..result.1 { is_highest(rates, own, result.0, paid, minute) }
 
   // Percentages are compared as such, since on an hourly rate of 0.00 they all pay the same.
   var best_percentage = 0, percent = 100, best_flat: Int? = none, flat: Price = 0, until = end
   for index in 1..rates.size {
+    // Among the rates so far, none starts or stops covering minutes before `until`.
+    invariant 0 <= best_percentage < index and percent == percent_of(rates[best_percentage])
+    invariant every minute in at..until {
+      is_highest_percentage(rates[..index], best_percentage, paid, minute)
+    }
+
+    invariant if best_flat is some(best) {
+      0 < best < index and flat_amount_of(rates[best]) == flat
+    }
+
+    invariant every minute in at..until { is_highest_flat(rates[..index], best_flat, paid, minute) }
+
     coverage = rates[index].coverage(paid, at)
     until = min(until, coverage.until)
     if not coverage.is_covered { continue }
@@ -126,6 +140,11 @@ fn highest_rate(
         flat = offered
       }
     }
+  }
+
+  prove every minute in at..until {
+    is_highest_percentage(rates, best_percentage, paid, minute)
+      and is_highest_flat(rates, best_flat, paid, minute)
   }
 
   if best_flat is some(index) and beats(rates, index, best_percentage, own) {
