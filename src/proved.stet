@@ -5,14 +5,17 @@ import ./bookings { Booking, owed_lessons, paid_lessons }
 import ./clock { Instant }
 import ./lessons { Lesson, a_tie_goes_to_the_later_date, came_from, in_order }
 import ./owed { Duty, bridges, duties_of, is_call, is_owed, owed_until, travel_before }
-import ./owed_rates { exact_wages, hourly_pay_of, is_highest, minutes_owed }
+import ./owed_rates {
+  applies, exact_wages, flat_amount_of, hourly_pay_of, is_flat, is_highest, is_highest_percentage,
+  minutes_owed, percent_of,
+}
 import ./pay { Day, has_its_rates, is_priced, minutes_at, paid_days, plain_cents, premiums_owed }
 import ./pools { Pools }
 import ./rates { Rate, rates_of }
 import ./roster { Entry, Input, Roster, Schedule }
 import ./warnings { find_warnings }
 
-part proofs/by_rate, proofs/minutes, proofs/raises, proofs/totals
+part proofs/by_rate, proofs/flat, proofs/minutes, proofs/raises, proofs/totals
 
 pub proof fn no_minute_is_paid_twice(
   lessons: [Lesson],
@@ -401,5 +404,80 @@ pub proof fn rates_only_raise_wages(
     }
 
     no_worse_days_add_up(raised.days, base.days)
+  }
+}
+
+// Whichever rate a minute goes to, no other that covers it would have paid the instructor more.
+pub proof fn no_other_rate_would_pay_more(
+  rates: [Rate],
+  own: Price,
+  index: Int,
+  other: Int,
+  paid: [Block],
+  minute: Instant,
+) {
+  require is_highest(rates, own, index, paid, minute)
+  require 0 <= other < rates.size, applies(rates[other], paid, minute)
+
+  claim hourly_pay_of(rates[other], own) <= hourly_pay_of(rates[index], own)
+
+  if not is_flat(rates[other]) { one_percentage_is_highest(rates, other, paid, minute) }
+}
+
+// Whatever the instructor's own rate, each minute that a day has under a flat rate adds just that
+// amount an hour to what its other minutes earn, before the day is rounded.
+pub proof fn a_flat_rate_pays_just_its_amount(
+  schedule: Schedule,
+  agreement: Agreement,
+  pools: Pools,
+  listed: Int,
+  amount: Price,
+) {
+  require 0 <= listed < agreement.higher_rates.size,
+    agreement.higher_rates[listed].hourly_rate == amount
+
+  spec own = schedule.instructor.hourly_rate
+
+  claim if schedule.statement(agreement, pools) returns statement
+      and rates_of(agreement) returns rates {
+    every day in statement.days {
+      others = wages_apart_from(listed + 1, day.minutes_by_rate, rates, own)
+      flat = day.minutes_by_rate[listed + 1] * amount.units * 100
+      -3000 < day.wages.units * 6000 - others - flat <= 3000
+    }
+  }
+
+  if schedule.statement(agreement, pools) returns statement and rates_of(agreement) returns rates {
+    prove every day in statement.days {
+      exact_wages(day.minutes_by_rate, rates, own)
+        == wages_apart_from(listed + 1, day.minutes_by_rate, rates, own)
+          + day.minutes_by_rate[listed + 1] * amount.units * 100
+    } by {
+      one_rate_splits_off(listed + 1, day.minutes_by_rate, rates, own)
+    }
+  }
+}
+
+spec fn wages_apart_from(index: Int, minutes: [Int], rates: [Rate], own: Price) -> Int {
+  range_list(0, rates.size)
+    .sum(i => if i == index { 0 } else { (minutes.get(i) else 0) * hourly_pay_of(rates[i], own) })
+}
+
+// With no flat rate, a minute goes to its highest percentage, and is paid that share of the
+// instructor's own rate. That holds even for 0.00, of which every percentage is the same.
+pub proof fn without_flat_rates_the_percentages_decide(
+  agreement: Agreement,
+  own: Price,
+  paid: [Block],
+  minute: Instant,
+) {
+  require every rate in agreement.higher_rates { rate.hourly_rate is none }
+
+  claim if rates_of(agreement) returns rates {
+    every i in 0..rates.size {
+      not is_flat(rates[i])
+        and is_highest(rates, own, i, paid, minute) == is_highest_percentage(rates, i, paid, minute)
+        and hourly_pay_of(rates[i], own) == own.units * percent_of(rates[i])
+    }
   }
 }

@@ -1,0 +1,32 @@
+// Why flat rates and percentages can be taken apart.
+part of proved
+
+proof fn one_percentage_is_highest(rates: [Rate], covering: Int, paid: [Block], minute: Int) {
+  require 0 <= covering < rates.size,
+    not is_flat(rates[covering]),
+    applies(rates[covering], paid, minute)
+
+  decreases (1000 - percent_of(rates[covering]), covering)
+
+  claim any best in 0..rates.size { is_highest_percentage(rates, best, paid, minute) }
+
+  percent = percent_of(rates[covering])
+  better = range_list(0, rates.size).find_where(
+    i => not is_flat(rates[i])
+      and applies(rates[i], paid, minute)
+      and (percent_of(rates[i]) > percent or (percent_of(rates[i]) == percent and i < covering))
+  )
+  if better is some(index) {
+    one_percentage_is_highest(rates, index, paid, minute)
+  } else {
+    prove is_highest_percentage(rates, covering, paid, minute)
+  }
+}
+
+proof fn one_rate_splits_off(index: Int, minutes: [Int], rates: [Rate], own: Price) {
+  require 0 <= index < rates.size
+
+  claim exact_wages(minutes, rates, own)
+    == wages_apart_from(index, minutes, rates, own)
+      + (minutes.get(index) else 0) * hourly_pay_of(rates[index], own)
+}
