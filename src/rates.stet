@@ -115,8 +115,9 @@ fn highest_rate(
   // Percentages are compared as such, since on an hourly rate of 0.00 they all pay the same.
   var best_percentage = 0, percent = 100, best_flat: Int? = none, flat: Price = 0, until = end
   for index in 1..rates.size {
-    // Among the rates so far, none starts or stops covering minutes before `until`.
     invariant 0 <= best_percentage < index and percent == percent_of(rates[best_percentage])
+
+    // Among the rates so far, none starts or stops covering minutes before `until`.
     invariant every minute in at..until {
       is_highest_percentage(rates[..index], best_percentage, paid, minute)
     }

@@ -16,11 +16,7 @@ proof fn one_percentage_is_highest(rates: [Rate], covering: Int, paid: [Block], 
       and applies(rates[i], paid, minute)
       and (percent_of(rates[i]) > percent or (percent_of(rates[i]) == percent and i < covering))
   )
-  if better is some(index) {
-    one_percentage_is_highest(rates, index, paid, minute)
-  } else {
-    prove is_highest_percentage(rates, covering, paid, minute)
-  }
+  if better is some(index) { one_percentage_is_highest(rates, index, paid, minute) }
 }
 
 proof fn one_rate_splits_off(index: Int, minutes: [Int], rates: [Rate], own: Price) {
