@@ -50,15 +50,15 @@ Start from [examples/roster.json](examples/roster.json). An unknown field is ref
 | `agreement.required_notice_minutes` | A lesson that's canceled with less notice is paid |
 | `agreement.split_day` | Each unpaid break longer than `break_over_minutes` earns `premium`, up to an optional `max_per_day` |
 | `agreement.water` | The most lesson minutes in a stretch and in a day. A gap of `rest_minutes` ends a stretch |
-| `agreement.higher_rates` | Optional. Each has a `name` and a `percent`, and perhaps `days` ("Mon" to "Sun"), `dates`, and `from` with `until` |
+| `agreement.higher_rates` | Optional. Each has a `name`, either a `percent` or a flat `hourly_rate`, and perhaps `days` ("Mon" to "Sun"), `dates`, and `from` with `until` |
 | `agreement.overtime` | Optional. A week's paid minutes past `after_minutes` are paid at `percent`. A week begins on the day `week_starts` |
 | `pools`, `travel` | Every two pools need a travel time. The way back is the same, unless it's listed too |
 | `instructors` | Each has a `name` and an `hourly_rate` |
 | `lessons` | Each has an `instructor`, `date`, `start`, `minutes` and `pool`, and perhaps `canceled` with its `notice_minutes` |
 
 Lengths of time are whole minutes up to 1,440, though notice may be longer, and `after_minutes` goes
-up to 10,080. Hourly rates and premiums have up to two decimal places, and go up to 10,000,000. A
-`percent` is a whole number from 101 to 1,000.
+up to 10,080. Hourly rates, flat or not, and premiums have up to two decimal places, and go up to
+10,000,000. A `percent` is a whole number from 101 to 1,000.
 
 With these lines in the example's agreement,
 
@@ -74,6 +74,13 @@ the payroll gains a column for each of the three rates, and Ana's day reads:
         06:50-08:50 at Lido: lessons 90, changing 20, top-up 10
         15:30-18:10 at School: lessons 75, changing 40, travel 20, gaps 25
         Rates: ordinary 230, evening 10 at 125%, overtime 40 at 150%
+
+A flat rate pays the same amount an hour to everyone, in place of their own rate:
+
+    {"name": "holiday", "hourly_rate": 34, "dates": ["2027-01-01"]}
+
+It's shown as `holiday 60 at 34.00 an hour`. Each minute goes to whichever rate pays that instructor
+most, so someone whose own rate is above 34.00 keeps it, and has no minutes under "holiday".
 
 ## The library
 
@@ -141,8 +148,14 @@ Proved of pay:
   its `Pay:` line, and then their sum as `Total pay:`.
 
 Proved of higher rates, overtime and the payroll:
-- Every paid minute is counted once, on its block's day, under the highest rate that covers it by
-  its own date, time and week. A tie goes to the first listed, with overtime last.
+- Every paid minute is counted once, on its block's day, under a rate that covers it by its own
+  date, time and week. No other rate that covers it would pay that instructor more. Of two
+  percentages the higher wins, even on an hourly rate of 0.00. Any other tie goes to the first
+  listed, then to overtime, and last to the ordinary rate.
+- Every minute that's counted under a flat rate adds just that amount an hour to its day's wages,
+  before they're rounded, whatever the instructor's own rate. The `Rates:` line is only tested.
+- With no flat rate, each minute goes to its highest percentage, and is paid that share of the
+  instructor's own rate.
 - Compared with the same agreement without them, higher rates and overtime never lower a day's wages
   or a statement's total, and leave the blocks, premiums and warnings as they were. Without them, a
   day's wages are its minutes at the hourly rate, to the nearest cent.
@@ -161,7 +174,7 @@ Proved of warnings and quotes:
 
 Only tested:
 - Before the proofs start: reading the command line, the file and its JSON, with its dates,
-  times and days of the week.
+  times and days of the week, and refusing a rate with both `percent` and `hourly_rate`, or neither.
 - After they stop: the wording of every line but the two totals, that each day, rate, cancellation,
   warning, quote and payroll row is shown, and the exit codes.
 - That adding one more rate to an agreement that has some never lowers a day's wages.
@@ -172,6 +185,7 @@ Only tested:
   and `Schedule.statement`, panic on travel to an unknown pool, and their proofs say nothing of such
   a call.
 - The built program, on 336,000 lessons. That takes under a second, and about 150 MB. Time and
-  memory grow with the number of higher rates: with 200, it's about 4 seconds and 270 MB.
+  memory grow with the number of higher rates: with 200, it's about 5 seconds and 270 MB, and a quote
+  takes twice as long.
 
 Checked at run time: every number's range and every name in a roster, and that no sum overflows.
