@@ -117,14 +117,19 @@ A day and a payroll row each have `minutes_by_rate`, with one number for each ra
 
 ## What's proved, and what's tested
 
-The proofs cover any lessons and any agreement, whenever the call returns. They measure the code
-against plain definitions of the minutes that are owed (src/owed.stet), of their rates
-(src/owed_rates.stet) and of time in the water (src/water.stet), which follow the rules in NOTES.md.
+The proofs cover any lessons and any agreement, whenever the program gives an answer. They measure
+the code against plain definitions of the minutes that are owed (src/owed.stet), of their rates
+(src/owed_rates.stet) and of time in the water (src/water.stet). Three limits apply throughout:
+- The definitions were written from the rules in NOTES.md, but aren't proved to match them. One
+  difference is known. A trip between two dates shouldn't be paid, but it can be where lessons from
+  both dates end in the same minute. [REVIEWS.md](REVIEWS.md) has the case.
+- Times are read off the wall clock. Pay and warnings ignore a change of the clocks.
+- Only the roster's lessons count, so overtime is right only if the roster holds whole weeks.
 
 Proved of the roster, once its JSON has been read:
-- It isn't refused if its names match, no pool, trip, instructor or rate is listed twice, each trip
-  joins two different pools, and every two pools have a travel time. It's refused if two rates have
-  the same name.
+- It's accepted if each lesson names a listed instructor and pool, each trip joins two different
+  listed pools, every two pools have a travel time, and no pool, trip, instructor or rate is listed
+  twice. It's refused if two rates have the same name.
 - Each lesson goes to its own instructor alone, with its time, pool and notice unchanged, and is at
   one of the pools. Each travel time is the roster's, in the direction that it's listed.
 - The paid lessons are exactly those that weren't canceled with enough notice, and every minute of
@@ -132,17 +137,18 @@ Proved of the roster, once its JSON has been read:
   premiums just as if the lesson had been taught.
 
 Proved of pay:
-- The time between two dates and times is counted exactly, by the calendar and the wall clock.
+- No minute is gained or lost at midnight, even at the end of a month or a year.
 - The changing around a paid lesson is paid, and so is the travel between two in a row on one date,
   as far as there's time for it. Two lessons are in a row if no other paid lesson, even a canceled
   one, takes any of the time between them.
 - A gap between two paid minutes is paid if it's no longer than the agreed length.
-- From the start of each call, every minute of the minimum call is paid.
+- From the start of each block, every minute of the minimum call is paid.
 - No other minute is paid, and none is paid twice, over all the days of a statement. The order of
   the lessons doesn't change which minutes those are.
 - Each block is in one day, which has the date of its first lesson, and each date has one day. A
   day's wages are its minutes at their rates, to the nearest cent, and there's one premium for
-  each long break between its blocks, up to the daily limit. A block's headings add up to its length.
+  each long break between its blocks, up to `max_per_day`.
+- A block's minutes of lessons, changing, travel, gaps and top-up add up to its length.
 - A statement's total is the owed minutes at their rates, to within half a cent a day, plus those
   premiums. When `swimpay pay` succeeds, it has printed each statement once, ending in that total as
   its `Pay:` line, and then their sum as `Total pay:`.
@@ -153,34 +159,37 @@ Proved of higher rates, overtime and the payroll:
   percentages the higher wins, even on an hourly rate of 0.00. Any other tie goes to the first
   listed, then to overtime, and last to the ordinary rate.
 - Every minute that's counted under a flat rate adds just that amount an hour to its day's wages,
-  before they're rounded, whatever the instructor's own rate. The `Rates:` line is only tested.
+  before they're rounded, whatever the instructor's own rate.
 - With no flat rate, each minute goes to its highest percentage, and is paid that share of the
   instructor's own rate.
 - Compared with the same agreement without them, higher rates and overtime never lower a day's wages
   or a statement's total, and leave the blocks, premiums and warnings as they were. Without them, a
   day's wages are its minutes at the hourly rate, to the nearest cent.
 - The payroll has a row for each instructor, in order, with the sums of their statement's days in
-  the period. Over any periods that have each of those days once, the rows' totals add up to the
-  statement's, to the cent. Writing the rows as CSV is only tested.
+  the period. However the dates are divided into pay periods, an instructor's rows add up to their
+  statement's total, to the cent.
 
 Proved of warnings and quotes:
 - Taught lessons that pass the limit for a stretch or a day get a warning with the right minutes,
-  and there's no such warning unless a limit is passed.
-- There's a warning of an overlap or a rushed trip just when a lesson has one with the earlier lesson
-  that ends last. Warnings are in date order, and cancellations are in order of time.
+  and there's no such warning unless a limit is passed. A lesson that runs past midnight counts
+  wholly toward the day on which it starts.
+- Each taught lesson is compared with one earlier one: the one that ends last. There's a warning
+  just when the two overlap, or there's a trip between them with too little time to change and travel.
+- Warnings are in date order, and cancellations are in order of time.
 - Each instructor gets one quote. Its cost and minutes are the change in their statement, and its
-  warnings are just the new ones. It has one whenever the lesson adds time in the water past a limit.
+  warnings are just the new ones. It warns whenever the lesson adds time in the water past a limit.
 - Quotes with no new warning come first, and each group is cheapest first.
 
 Only tested:
 - Before the proofs start: reading the command line, the file and its JSON, with its dates,
   times and days of the week, and refusing a rate with both `percent` and `hourly_rate`, or neither.
-- After they stop: the wording of every line but the two totals, that each day, rate, cancellation,
-  warning, quote and payroll row is shown, and the exit codes.
+- After they stop: the exit codes, and all that's printed but the `Pay:` and `Total pay:` lines. So
+  it's only tested that each day, block, rate, cancellation, warning, quote and CSV row is shown,
+  with the right figures and under the right name.
 - That adding one more rate to an agreement that has some never lowers a day's wages.
-- Which heading a minute goes under, against a slow, minute-by-minute model. Also that renaming the
-  pools changes nobody's pay, which date a warning is listed under, that one isn't given twice, and
-  the order of quotes that tie.
+- Whether a paid minute counts as a lesson, changing, travel, a gap or a top-up.
+- That renaming the pools changes nobody's pay, and the order of quotes that tie.
+- Which date a warning is listed under, and that no warning is repeated unless a lesson is.
 - That a roster which was accepted causes no crash. The lower-level functions, such as `paid_blocks`
   and `Schedule.statement`, panic on travel to an unknown pool, and their proofs say nothing of such
   a call.
