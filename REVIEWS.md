@@ -77,3 +77,68 @@ The owner has already settled the rules behind these. They're listed to show wha
   its own block, a rate with 3,650 dates, and 100,000 lessons tied across 500 pools. `pay` and
   `quote` each took under 3 seconds. With 200 rates by the hour, they took 4 and 8.
 - The README's library example, which works. `paid_blocks` panics on an unknown pool, as it warns.
+
+## 2027-01-07, a second review, at 6075b54
+
+No new bug. This review looked where the first didn't: at warnings, the printed lines, whether old
+rosters get their old answers, and calling the library. Cases use the same agreement, pools and Ana.
+
+### The bug above can also underpay
+
+Take its roster, and make the last lesson 30 minutes from 01:30.
+
+**The right answer** is 96.00. With no trip, the gap from 00:40 to 01:20 is over 30 minutes, so the
+last lesson has its own block and minimum call. The program agrees if the School lesson lasts 59 or
+61 minutes.
+
+**The program** pays 68.00, with no warning:
+
+      2027-01-11: 68.00 for 170 min
+        23:20-02:10(+1d) at School, then Lido: lessons 90, changing 40, travel 20, gaps 20
+
+### More for the owner to decide
+
+Each was tried, and none is counted as a bug. The numbers go on from the first review's.
+
+7. **Should another project be able to use the library?** SPEC.md asks for a library, but only a file
+   in this project can import it, as in README.md's example. From a new project, `stet add` on this
+   folder fails with "The source has no `swimpay.stet`". On src/ it fails with "None of the source's
+   modules is marked `pub module`". An import by path is refused too.
+8. **Should "4:30" be accepted as a time?** It's read as 04:30, in a roster and in `--start`. An hour
+   from 15:30 and a half-hour from "4:30", both at the Lido, pay 108.50 with no warning. With "16:30"
+   they pay 48.00.
+9. **Should two instructors' names be allowed to look the same?** List both "Ana" and "Ana ", and give
+   one 09:00-10:40 at the Lido and the other the same at the School. That pays 96.00 with no warning,
+   where one Ana gets 48.00 and a warning of the overlap. The two Unicode spellings of "Zoë" do the same.
+10. **Should a rate that can never apply be refused?** "Sundays and holidays" at 200%, with
+    `"days": ["Sun"]` and `"dates": ["2027-01-11"]`, a Monday, covers nothing, since a minute has to
+    meet both. Two paid hours on that Monday and two on the Sunday after pay 96.00, with no warning.
+    Written as two rates, they pay 192.00.
+
+These follow from rules in NOTES.md, and are listed to show what they cost.
+
+- **A quote can offer a trip that can't be made.** This is question 6 again. If Ana is booked for
+  09:00-10:00 at both pools, a quote for 10:00 at the Lido warns of the trip. One for the School
+  doesn't, only because "School" sorts after "Lido".
+- **Travel can cost a premium.** Two-hour lessons at the Lido at 07:00 and 12:30 pay 124.50. With the
+  second at the School they pay 120.00, since the trip shortens the break to 170 minutes.
+- **Changing counts as a rest.** 09:00-11:00 and 11:15-13:15 at the Lido get no water warning, though
+  all 15 minutes between them are paid as changing.
+
+### What was tried
+
+- 8,000 random rosters against a new model of the printed text: each block with its lessons, changing,
+  travel, gaps and top-up, each cancellation, and about 37,000 warnings, in order. They had four
+  pools, ties, terms of 0 and 1,440 minutes, and the years 1 and 9999. Two differed, both by the bug
+  above. Each quote had the right warnings and place, and cost just what adding its lesson did in `pay`.
+- The same rosters, which had percentages and overtime, through the program as it was before flat
+  rates (ffb5f59). All three commands gave the same output, as the ticket requires.
+- 4,000 ways to write an amount, with exponents, long fractions and values past 64 bits. Each was read
+  exactly or rightly refused. Also 23 odd values in each field of a roster, none of which crashed it.
+- Every Unicode character in a name, read back from the payroll by a CSV reader. Besides control
+  characters and question 1's marks, only U+2028, U+2029 and 128 private-use characters are changed.
+- Slow, named and non-blocking pipes, closed input and output, and odd file names. If `--from` is given
+  twice, the last one is used.
+- The largest hourly rate at 1,000% for 336,000 days, 720 blocks a day with overtime, 100,000
+  instructors with 50 rates of 365 dates, and ties across 1,001 pools. No command took over 6 seconds.
+- The library from a test, with a roster made by `Roster.new`, and then written to JSON and read back.
