@@ -487,3 +487,43 @@ test "payroll keeps names that start like a formula" with scenarios {
       == CommandResult { stdout }
   })
 }
+
+const roster_commands = [
+  "pay -",
+  "quote - --date 2027-01-11 --start 12:00 --minutes 30 --pool Lido",
+  "payroll - --from 2027-01-01 --to 2027-01-31",
+]
+
+fn expect_refused(input: Text, message: Str) {
+  with_tool(() => {
+    for command in roster_commands {
+      expect run_command(command, input: input) == refusal(1, message)
+    }
+  })
+}
+
+// Returns a roster in which Ana is paid for two hours on Monday the 11th, and on Sunday the 17th.
+fn monday_and_sunday(rates: [Str]) -> Text {
+  lessons = [entry(11, "09:00", 100), entry(17, "09:00", 100)]
+  roster_json([higher_rates(rates)], [("Ana", "24")], lessons)
+}
+
+test "a rate with both days and dates is refused, even if they coincide" with scenarios {
+  date = each("2027-01-11", "2027-01-17")
+  rate = `{"name": "Sundays and holidays", "percent": 200, "days": ["Sun"], "dates": ["DATE"]}`
+  expect_refused(
+    monday_and_sunday([rate.replace("DATE", date)]),
+    `"agreement.higher_rates[0]": can't have both days and dates. `
+      + "Write two rates, or list only the dates",
+  )
+}
+
+test "Sundays and holidays are both paid when they're written as two rates" with scenarios {
+  input = monday_and_sunday([
+    `{"name": "Sundays", "percent": 200, "days": ["Sun"]}`,
+    `{"name": "holidays", "percent": 200, "dates": ["2027-01-11"]}`,
+  ])
+  with_tool(() => {
+    expect run_command("pay -", input: input).stdout.ends_with("Total pay: 192.00\n")
+  })
+}
