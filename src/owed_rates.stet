@@ -32,6 +32,17 @@ pub proof fn a_rate_goes_by_the_calendar(rate: HigherRate, date: time.Date, at: 
       and is_in_hours(rate, at.since_midnight))
 }
 
+// Within its hours, a rate covers every day of the week and every date that it lists.
+pub proof fn a_rate_covers_all_that_it_lists(rate: HigherRate, date: time.Date, at: ClockTime) {
+  require is_in_hours(rate, at.since_midnight)
+
+  claim if rate.days is some(days) and any day in days { Int(day) + 1 == date.weekday() } {
+    meets(rate, clock.instant(date, at))
+  }
+
+  claim if rate.dates is some(dates) and dates.has(date) { meets(rate, clock.instant(date, at)) }
+}
+
 pub spec fn week_began(minute: Int, first_day: Weekday) -> Int {
   claim result <= minute < result + 7 * 1440
   claim result.floor_mod(1440) == 0 and weekday_number(result) == Int(first_day)
