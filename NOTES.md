@@ -20,6 +20,7 @@
 11. Every minute that's shown under a flat rate is paid at just that amount an hour, whoever works it.
 12. In a roster with no flat rate, the percentages alone decide a minute's rate, whatever my hourly
     rate is, even 0.00.
+13. Within its hours, a higher rate covers every day of the week and every date that it lists.
 
 ## Other rules
 
@@ -73,6 +74,7 @@
   "ordinary" or "overtime". A day or a date that's listed twice counts once.
 - A roster is refused if a higher rate has both `percent` and `hourly_rate`, or neither. A field
   that's `null` counts as left out.
+- A rate with both `days` and `dates` is refused, even if they coincide. Either may go with hours.
 
 ### Warnings
 - Every minute of a taught lesson is in the water, and no other minute is. A lesson counts toward

@@ -50,7 +50,7 @@ Start from [examples/roster.json](examples/roster.json). An unknown field is ref
 | `agreement.required_notice_minutes` | A lesson that's canceled with less notice is paid |
 | `agreement.split_day` | Each unpaid break longer than `break_over_minutes` earns `premium`, up to an optional `max_per_day` |
 | `agreement.water` | The most lesson minutes in a stretch and in a day. A gap of `rest_minutes` ends a stretch |
-| `agreement.higher_rates` | Optional. Each has a `name`, either a `percent` or a flat `hourly_rate`, and perhaps `days` ("Mon" to "Sun"), `dates`, and `from` with `until` |
+| `agreement.higher_rates` | Optional. Each has a `name`, either a `percent` or a flat `hourly_rate`, perhaps `days` ("Mon" to "Sun") or `dates` but not both, and perhaps `from` with `until` |
 | `agreement.overtime` | Optional. A week's paid minutes past `after_minutes` are paid at `percent`. A week begins on the day `week_starts` |
 | `pools`, `travel` | Every two pools need a travel time. The way back is the same, unless it's listed too |
 | `instructors` | Each has a `name` and an `hourly_rate` |
@@ -158,6 +158,7 @@ Proved of higher rates, overtime and the payroll:
   date, time and week. No other rate that covers it would pay that instructor more. Of two
   percentages the higher wins, even on an hourly rate of 0.00. Any other tie goes to the first
   listed, then to overtime, and last to the ordinary rate.
+- Within its hours, a rate covers every day of the week and every date that it lists.
 - Every minute that's counted under a flat rate adds just that amount an hour to its day's wages,
   before they're rounded, whatever the instructor's own rate.
 - With no flat rate, each minute goes to its highest percentage, and is paid that share of the

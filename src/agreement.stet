@@ -61,6 +61,8 @@ pub data HigherRate {
 }
   where (percent is none) != (hourly_rate is none),
     "needs either percent or hourly_rate, but not both",
+    days is none or dates is none,
+    "can't have both days and dates. Write two rates, or list only the dates",
     (from is none) == (until is none), "needs both from and until, or neither",
     from is none or from != until, "from and until can't be the same time"
 

@@ -36,9 +36,9 @@ test "a minute has to meet every condition, by its own date" {
   expect split([friday_night], [lesson("23:00", 90, day: 15)]) == [30, 60]
   expect split([friday_night], [lesson("23:00", 90, day: 14)]) == [60, 30]
 
-  one_friday = HigherRate { ..friday_night, dates: [date(14), date(22), date(22)] }
+  two_nights = HigherRate { ..hours("19:00", "07:00"), dates: [date(14), date(22), date(22)] }
   evenings = [14, 15, 22].map(day => lesson("18:50", day: day))
-  expect split([one_friday], evenings) == [70, 20]
+  expect split([two_nights], evenings) == [50, 40]
 }
 
 test "a minute gets the highest rate alone, and a tie goes to the first listed" {

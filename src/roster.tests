@@ -50,10 +50,11 @@ fn refusal_of(terms: Str) -> Text {
   "accepted"
 }
 
-test "a higher rate is read with all its conditions" {
+test "a higher rate is read with its hours, and either its days or its dates" {
+  listed = each(`"days": ["Mon", "Sun"]`, `"dates": ["2027-01-11"]`)
   week = with_terms(
-    `"higher_rates": [{"name": "gala", "percent": 200, "days": ["Mon", "Sun"],`
-      + `"dates": ["2027-01-11"], "from": "16:00", "until": "07:00"}]`
+    `"higher_rates": [{"name": "gala", "percent": 200, "from": "16:00", "until": "07:00", `
+      + "{listed}}]"
   )
   expect week.statements()[0].days[0].minutes_by_rate == [140, 140]
 }

@@ -106,6 +106,7 @@ fn FlatDraft.amount(self, own: Price) -> Price {
 pub data RateDraft {
   step: Step,
   flat: FlatDraft?,
+  is_by_date: Bool,
   days: List<Weekday>,
   days_after_tenth: List<Step>,
   from: Hour,
@@ -115,8 +116,8 @@ pub data RateDraft {
 
 pub fn RateDraft.rate(self, own: Price) -> HigherRate {
   var made = if @flat is some(draft) { flat(draft.amount(own)) } else { rate(percent_at(@step)) }
-  if not @days.is_empty() { made.days = @days }
-  if not @days_after_tenth.is_empty() {
+  if not @is_by_date and not @days.is_empty() { made.days = @days }
+  if @is_by_date and not @days_after_tenth.is_empty() {
     made.dates = @days_after_tenth.map(days => date(10 + days))
   }
 
