@@ -527,3 +527,31 @@ test "Sundays and holidays are both paid when they're written as two rates" with
     expect run_command("pay -", input: input).stdout.ends_with("Total pay: 192.00\n")
   })
 }
+
+const bad_time =
+  "must be a time from 00:00 to 23:59. The hour needs two digits, on the 24-hour clock"
+
+fn afternoon_and(start: Str) -> Text {
+  roster_json([higher_rates([])], [("Ana", "24")], [entry(11, "15:30", 60), entry(11, start, 30)])
+}
+
+test "a lesson at 4:30 is refused, and one at 04:30 is in the morning" with scenarios {
+  expect_refused(afternoon_and("4:30"), "\"lessons[1].start\": {bad_time}")
+  expect Roster.from_json(afternoon_and("04:30")).statements()[0].total() == 108.50
+  expect Roster.from_json(afternoon_and("16:30")).statements()[0].total() == 48
+}
+
+test "a rate's hour with one digit is refused" with scenarios {
+  (field, hours) = each(("from", "19:00"), ("until", "07:00"))
+  expect_refused(
+    monday_and_sunday([evening.replace(hours, "4:30")]),
+    "\"agreement.higher_rates[0].{field}\": {bad_time}",
+  )
+}
+
+test "a quote for 4:30 exits with 2" with scenarios {
+  with_tool(() => {
+    expect run_command("quote roster.json --date 2027-01-11 --start 4:30 --minutes 30 --pool Lido")
+      == refusal(2, "--start {bad_time} (see --help)")
+  })
+}
