@@ -56,6 +56,9 @@ Start from [examples/roster.json](examples/roster.json). An unknown field is ref
 | `instructors` | Each has a `name` and an `hourly_rate` |
 | `lessons` | Each has an `instructor`, `date`, `start`, `minutes` and `pool`, and perhaps `canceled` with its `notice_minutes` |
 
+A time is on the 24-hour clock, with two digits for the hour, in a roster and in `--start`. So
+"04:30" is the morning, and "4:30" is refused.
+
 Lengths of time are whole minutes up to 1,440, though notice may be longer, and `after_minutes` goes
 up to 10,080. Hourly rates, flat or not, and premiums have up to two decimal places, and go up to
 10,000,000. A `percent` is a whole number from 101 to 1,000.
@@ -125,6 +128,8 @@ the code against plain definitions of the minutes that are owed (src/owed.stet),
   both dates end in the same minute. [REVIEWS.md](REVIEWS.md) has the case.
 - Times are read off the wall clock. Pay and warnings ignore a change of the clocks.
 - Only the roster's lessons count, so overtime is right only if the roster holds whole weeks.
+
+Proved of a time: it's read only from the text that it's printed as, so never from "4:30".
 
 Proved of the roster, once its JSON has been read:
 - It's accepted if each lesson names a listed instructor and pool, each trip joins two different

@@ -18,14 +18,14 @@ pub ClockTime is Shown {
 }
 
 pub ClockTime is FromText {
-  misfit = "must be a time from 00:00 to 23:59"
+  misfit = "must be a time from 00:00 to 23:59. The hour needs two digits, on the 24-hour clock"
 
   fn read(text: Str) -> ClockTime? {
     // Nothing is guessed: a time is read only from the text that it's printed as.
     claim if result is some(at) { "{at}" == text }
 
     (hour_digits, some(minute_digits)) = text.cut(':') else return none
-    if not (1 <= hour_digits.size <= 2 and minute_digits.size == 2) { return none }
+    if hour_digits.size != 2 or minute_digits.size != 2 { return none }
     hour = try hour_digits.parse_digits(10)
     minute = try minute_digits.parse_digits(10)
     if hour > 23 or minute > 59 { return none }

@@ -1,10 +1,23 @@
 test "a time reads back from its text" (at: ClockTime) { expect ClockTime.read("{at}") == at }
 
-expect ClockTime.read("7:05") == ClockTime { since_midnight: 425 }
+expect ClockTime.read("07:05") == ClockTime { since_midnight: 425 }
 expect "{ClockTime { since_midnight: 425 }}" == "07:05"
 
 test "what isn't a time of day is refused" {
-  text = each("", "7", "24:00", "07:60", "07:5", "007:05", "-1:00", "07:05:00", "7:+5", ":30")
+  text = each(
+    "",
+    "7",
+    "7:05",
+    "24:00",
+    "07:60",
+    "07:5",
+    "007:05",
+    "-1:00",
+    "07:05:00",
+    "7:+5",
+    "07:+5",
+    ":30",
+  )
   expect ClockTime.read(text) is none
 }
 

@@ -74,10 +74,13 @@ test "quote prints both water warnings for a lesson that passes both limits" wit
   })
 }
 
+const bad_time =
+  "must be a time from 00:00 to 23:59. The hour needs two digits, on the 24-hour clock"
+
 test "a bad roster exits with 1, and one that can't be read with 2" with scenarios {
   with_tool(() => {
     expect run_command("pay -", input: example_json().replace("07:30", "7.30"))
-      == refusal(1, `"lessons[1].start": must be a time from 00:00 to 23:59`)
+      == refusal(1, "\"lessons[1].start\": {bad_time}")
     expect run_command("pay -", input: example_json().replace(`"name": "Ben"`, `"name": "Bo"`))
       == refusal(1, `lesson 6: "Ben" isn't one of the instructors`)
     expect run_command("pay x") == refusal(2, `"x": no such file or folder`)
@@ -527,9 +530,6 @@ test "Sundays and holidays are both paid when they're written as two rates" with
     expect run_command("pay -", input: input).stdout.ends_with("Total pay: 192.00\n")
   })
 }
-
-const bad_time =
-  "must be a time from 00:00 to 23:59. The hour needs two digits, on the 24-hour clock"
 
 fn afternoon_and(start: Str) -> Text {
   roster_json([higher_rates([])], [("Ana", "24")], [entry(11, "15:30", 60), entry(11, start, 30)])

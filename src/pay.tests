@@ -154,7 +154,8 @@ fn pay_with_names(names: [Str], slots: [Slot], trip_tens: [Tens; 3]) -> List<Mon
 
   pools = Pools(names.map(name => "{name}"), trips) catch _ { panic("every trip is listed") }
   lessons = slots.map(slot => {
-    start = "{if slot.is_afternoon { 16 } else { 7 }}:{if slot.is_later { "30" } else { "00" }}"
+    start =
+      "{if slot.is_afternoon { "16" } else { "07" }}:{if slot.is_later { "30" } else { "00" }}"
     lesson(start, if slot.is_long { 150 } else { 120 }, names[Int(slot.place)])
   })
 

@@ -85,12 +85,12 @@ test "a bad higher rate is refused, saying what's wrong" {
     (`"percent": 101, "from": "19:00"`, `": needs both from and until, or neither`),
     (`"percent": 101, "until": "07:00"`, `": needs both from and until, or neither`),
     (
-      `"percent": 101, "from": "7:00", "until": "07:00"`,
+      `"percent": 101, "from": "07:00", "until": "07:00"`,
       `": from and until can't be the same time`,
     ),
     (
       `"percent": 101, "from": "19:00", "until": "24:00"`,
-      `.until": must be a time from 00:00 to 23:59`,
+      `.until": must be a time from 00:00 to 23:59. The hour needs two digits, on the 24-hour clock`,
     ),
     (`"percent": 101, "day": ["Mon"]`, `": line 8: day isn't allowed here. Did you mean days?`),
   )
