@@ -4,7 +4,7 @@ import time
 import ./agreement { Agreement, Changing, HigherRate, Price }
 import ./blocks { Tally }
 import ./lessons { Lesson }
-import ./samples { Draft, RatesDraft, Tens, taught, terms, town }
+import ./samples { Draft, Place, RatesDraft, Tens, taught, terms, town }
 import ./pay
 
 type Label = unpaid | lesson | changing | travel | gap | top_up
@@ -49,9 +49,8 @@ fn time_sheet(lessons: [Lesson], agreement: Agreement) -> List<Label> {
     earlier = lessons.filter(other => first_minute(other) < first_minute(lesson))
     free_at = earlier.map(end_minute).max() else continue
     origins = earlier.filter(other => end_minute(other) == free_at)
-    if origins.all(origin => origin.date != lesson.date) { continue }
     arrival = first_minute(lesson) - before
-    for origin in origins {
+    for origin in origins.filter(origin => origin.date == lesson.date) {
       departure = max(arrival - pools.travel_minutes(origin.pool, lesson.pool), free_at)
       mark(edit sheet, departure, arrival, :travel)
     }
@@ -79,21 +78,7 @@ fn tally(labels: [Label]) -> Tally {
   }
 }
 
-test "the blocks pay just the minutes on the time sheet, under the same headings" (
-  drafts: List<Draft>,
-  before: Tens,
-  after: Tens,
-  paid_gap: Tens,
-  minimum_call: Tens,
-) {
-  lessons = drafts.map(draft => draft.lesson())
-  agreement = Agreement {
-    ..terms(),
-    changing: Changing { before_minutes: before, after_minutes: after },
-    paid_gap_minutes: paid_gap * 5,
-    minimum_call_minutes: minimum_call * 20,
-  }
-
+fn expect_the_time_sheet(lessons: [Lesson], agreement: Agreement) {
   var sheet = time_sheet(lessons, agreement)
   origin = samples.at("00:00", day: 10)
   paid = blocks.paid_blocks(lessons, agreement, town())
@@ -109,6 +94,35 @@ test "the blocks pay just the minutes on the time sheet, under the same headings
   expect sheet.all(label => label is :unpaid)
   expect paid.sum(block => block.lessons.size) == lessons.size
   expect blocks.paid_blocks(lessons.reversed(), agreement, town()) == paid
+}
+
+test "the blocks pay just the minutes on the time sheet, under the same headings" (
+  drafts: List<Draft>,
+  before: Tens,
+  after: Tens,
+  paid_gap: Tens,
+  minimum_call: Tens,
+) {
+  lessons = drafts.map(draft => draft.lesson())
+  agreement = Agreement {
+    ..terms(),
+    changing: Changing { before_minutes: before, after_minutes: after },
+    paid_gap_minutes: paid_gap * 5,
+    minimum_call_minutes: minimum_call * 20,
+  }
+
+  expect_the_time_sheet(lessons, agreement)
+}
+
+// Generated lessons seldom tie across midnight, so this tries every way to place a few that do.
+test "the blocks match the time sheet where lessons from two dates end together, or nearly" {
+  lessons = [
+    samples.lesson("23:30", each(59, 60, 61), each(Place.all).pool),
+    samples.lesson("00:00", 30, each(Place.all).pool, day: 12),
+    samples.lesson(each("00:15", "00:30", "01:30"), 15, each(Place.all).pool, day: 12),
+    samples.lesson("09:00", day: 12),
+  ]
+  expect_the_time_sheet(lessons, terms(changing: 10))
 }
 
 fn date_of(minute: Int) -> time.Date { samples.date(10 + minute / 1440) }

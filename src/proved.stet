@@ -94,6 +94,33 @@ pub proof fn travel_is_paid(
   }
 }
 
+// Ahead of its changing, a lesson brings no work but a trip between two lessons in a row on its own
+// date. The paid minutes and the gaps are worked out from that work alone.
+pub proof fn no_trip_is_from_another_date(
+  lessons: [Lesson],
+  agreement: Agreement,
+  pools: Pools,
+  index: Int,
+) {
+  require 0 <= index < lessons.size
+
+  spec sorted = in_order(lessons)
+  spec lesson = sorted[index]
+  spec duty = duties_of(sorted, agreement, pools)[index]
+  spec trip = lesson.starts_at() - agreement.changing.before_minutes - duty.start
+
+  claim trip == 0 or any from in sorted {
+    from.date == lesson.date
+      and from.ends_at() <= duty.start
+      and (every other in sorted {
+        other.ends_at() <= from.ends_at() or other.starts_at() >= lesson.starts_at()
+      })
+      and any to in sorted {
+        to.starts_at() == lesson.starts_at() and trip <= pools.trip_minutes(from.pool, to.pool)
+      }
+  }
+}
+
 // Nothing more is paid than is owed, and nothing less.
 pub proof fn just_what_is_owed_is_paid(
   lessons: [Lesson],
