@@ -21,6 +21,7 @@
 12. In a roster with no flat rate, the percentages alone decide a minute's rate, whatever my hourly
     rate is, even 0.00.
 13. Within its hours, a higher rate covers every day of the week and every date that it lists.
+14. A trip from a lesson on another date is never paid, and never shortens a gap.
 
 ## Other rules
 
@@ -37,13 +38,13 @@
 - Travel is placed just before changing for the next lesson, and is from the pool of the lesson that
   ended last. Where lessons are too close for changing and travel, only the time between is paid.
 - Where lessons start together or end together, as a replacement does with a canceled one, the
-  longest of the possible trips is paid.
+  longest of the possible trips is paid. Of those that end together, only the ones with the next
+  lesson's date count.
 - A block belongs to the date of its first lesson, even if it runs past midnight. Only a break
   between two blocks of one date can earn a premium, and it's measured from the end of any top-up.
 - Each long break earns a premium, unless the agreement gives a `max_per_day`.
-- A day ends at midnight, even for someone who works through it. A trip between lessons on two dates
-  isn't paid, so it doesn't shorten a gap. Lessons at 23:30, 00:10 and 16:00 earn no premium, since
-  the first block is the day before's.
+- A day ends at midnight, even for someone who works through it. Lessons at 23:30, 00:10 and 16:00
+  earn no premium, since the first block is the day before's.
 - Times are read off the wall clock, and a change of the clocks is ignored.
 - Exactly the required notice is enough. A late cancellation brings its changing, travel, gaps,
   top-up and premium with it, but is never time in the water or a clash.

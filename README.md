@@ -123,9 +123,7 @@ A day and a payroll row each have `minutes_by_rate`, with one number for each ra
 The proofs cover any lessons and any agreement, whenever the program gives an answer. They measure
 the code against plain definitions of the minutes that are owed (src/owed.stet), of their rates
 (src/owed_rates.stet) and of time in the water (src/water.stet). Three limits apply throughout:
-- The definitions were written from the rules in NOTES.md, but aren't proved to match them. One
-  difference is known. A trip between two dates shouldn't be paid, but it can be where lessons from
-  both dates end in the same minute. [REVIEWS.md](REVIEWS.md) has the case.
+- The definitions were written from the rules in NOTES.md, but aren't proved to match them.
 - Times are read off the wall clock. Pay and warnings ignore a change of the clocks.
 - Only the roster's lessons count, so overtime is right only if the roster holds whole weeks.
 
@@ -146,6 +144,7 @@ Proved of pay:
 - The changing around a paid lesson is paid, and so is the travel between two in a row on one date,
   as far as there's time for it. Two lessons are in a row if no other paid lesson, even a canceled
   one, takes any of the time between them.
+- No other travel is paid or shortens a gap. So none is from a lesson on another date.
 - A gap between two paid minutes is paid if it's no longer than the agreed length.
 - From the start of each block, every minute of the minimum call is paid.
 - No other minute is paid, and none is paid twice, over all the days of a statement. The order of

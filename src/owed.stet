@@ -8,15 +8,17 @@ import ./pools { Pools }
 pub spec data Duty { start: Int, end: Int }
 
 // There's a trip between two lessons in a row on one date. If several end together or start
-// together, it's the longest from any of the first to any of the second.
+// together, it's the longest from any of the first on that date to any of the second.
 pub spec fn travel_before(sorted: [Lesson], index: Int, pools: Pools) -> Int {
   require 0 <= index < sorted.size
 
   previous = came_from(sorted, index)
   lesson = sorted[index]
-  if previous.date != lesson.date or previous.ends_at() > lesson.starts_at() { return 0 }
+  if previous.ends_at() > lesson.starts_at() { return 0 }
   longest_between(
-    sorted[..index].filter(other => other.ends_at() == previous.ends_at()),
+    sorted[..index].filter(
+      other => other.ends_at() == previous.ends_at() and other.date == lesson.date
+    ),
     sorted[index..].filter(other => other.starts_at() == lesson.starts_at()),
     pools,
   )

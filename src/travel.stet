@@ -13,21 +13,27 @@ pub fn paid_trips(sorted: [Lesson], pools: Pools) -> List<Int> {
   claim every i in 0..sorted.size { result[i] == travel_before(sorted, i, pools) }
 
   // The instructor sets off from the lesson that ends last, which in an overlap may not be the
-  // one that starts last.
+  // one that starts last. The origins are the pools of the lessons on its date that end with it.
   var latest = sorted.first() else return []
   var origins: List<Str> = [sorted[0].pool], trips: List<Int> = [0]
   for index in 1..sorted.size {
     invariant latest == came_from(sorted, index)
+    invariant every i in 0..index {
+      if sorted[i].ends_at() == latest.ends_at() { sorted[i].date <= latest.date }
+    }
+
     invariant trips.size == index
     invariant every i in 0..index { trips[i] == travel_before(sorted, i, pools) }
     invariant every pool in origins {
       any i in 0..index {
-        sorted[i].ends_at() == latest.ends_at() and sorted[i].pool == pool
+        sorted[i].ends_at() == latest.ends_at()
+          and sorted[i].date == latest.date
+          and sorted[i].pool == pool
       }
     }
 
     invariant every i in 0..index {
-      if sorted[i].ends_at() == latest.ends_at() {
+      if sorted[i].ends_at() == latest.ends_at() and sorted[i].date == latest.date {
         any pool in origins { sorted[i].pool == pool }
       }
     }
@@ -37,8 +43,8 @@ pub fn paid_trips(sorted: [Lesson], pools: Pools) -> List<Int> {
     has_trip = latest.date == lesson.date and latest.ends_at() <= lesson.starts_at()
     trips.push(if has_trip { longest_trip(origins, sorted[index..], pools) } else { 0 })
 
-    if lesson.ends_at() > latest.ends_at() { origins.clear() }
     if lesson.ends_at() >= latest.ends_at() {
+      if lesson.ends_at() > latest.ends_at() or lesson.date != latest.date { origins.clear() }
       latest = lesson
       origins.push_unique(lesson.pool)
     }
