@@ -633,3 +633,9 @@ test "of lessons that end together, the trip is from the one with the next one's
     expect run_command("pay -", input: input) == CommandResult { stdout }
   })
 }
+
+test "a rate whose days or dates are null is refused" with scenarios {
+  field = each("days", "dates")
+  rate = new_year.replace(`"dates": ["2027-01-01"]`, "\"{field}\": null")
+  expect_refused(monday_and_sunday([rate]), "\"agreement.higher_rates[0]\": {field} can't be null")
+}

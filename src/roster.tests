@@ -125,3 +125,18 @@ test "bad overtime is refused, saying what's wrong" {
     == `"agreement.overtime": line 8: the name at column 38 isn't allowed here`
   expect refusal_of(`"overtime": {"after_minutes": 0, "percent": 150}`).contains("week_starts")
 }
+
+test "a null counts as left out, in a rate's amounts and hours" {
+  (given, left_out) = each(
+    (`"percent": 150`, `"hourly_rate": null, "from": null, "until": null`),
+    (`"hourly_rate": 34`, `"percent": null`),
+  )
+  start = `"higher_rates": [{"name": "all", ` + given
+  expect with_terms("{start}, {left_out}}]").agreement == with_terms("{start}}]").agreement
+}
+
+test "a null counts as left out, for overtime, the most premiums and a cancellation" {
+  expect with_terms(`"overtime": null`).agreement.overtime is none
+  expect edited(`"max_per_day": 1`, `"max_per_day": null`).agreement.split_day.max_per_day is none
+  expect edited(`{"notice_minutes": 2880}`, "null").schedules[2].bookings[0].status is :taught
+}
