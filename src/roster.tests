@@ -140,3 +140,14 @@ test "a null counts as left out, for overtime, the most premiums and a cancellat
   expect edited(`"max_per_day": 1`, `"max_per_day": null`).agreement.split_day.max_per_day is none
   expect edited(`{"notice_minutes": 2880}`, "null").schedules[2].bookings[0].status is :taught
 }
+
+// Every lesson in the example is on Monday the 11th.
+test "whatever its days or dates hold, a rate isn't paid on a day that they don't name" (
+  sample: json.Sample,
+) {
+  (field, name) = each(("days", "Mon"), ("dates", "2027-01-11"))
+  value = sample.tree().json()
+  rate = "\{\"name\": \"holiday\", \"percent\": 200, \"{field}\": {value}}"
+  week = with_terms("\"higher_rates\": [{rate}]") catch _ { return }
+  expect week.statements()[0].days[0].minutes_by_rate[1] == 0 or value.contains(name)
+}
