@@ -73,8 +73,9 @@
 - A roster is refused for a number out of range, a bad day, date or time, an empty `days` or `dates`,
   only one of `from` and `until`, or the two equal. So is a rate's name that's blank, repeated,
   "ordinary" or "overtime". A day or a date that's listed twice counts once.
-- A roster is refused if a higher rate has both `percent` and `hourly_rate`, or neither. A field
-  that's `null` counts as left out.
+- A roster is refused if a higher rate has both `percent` and `hourly_rate`, or neither.
+- `null` is refused for a rate's `days` or `dates`, and for the lists `higher_rates` and `travel`.
+  Any other optional field that's `null` counts as left out.
 - A rate with both `days` and `dates` is refused, even if they coincide. Either may go with hours.
 
 ### Warnings

@@ -63,6 +63,9 @@ Lengths of time are whole minutes up to 1,440, though notice may be longer, and 
 up to 10,080. Hourly rates, flat or not, and premiums have up to two decimal places, and go up to
 10,000,000. A `percent` is a whole number from 101 to 1,000.
 
+A rate's `days` or `dates` can't be empty or `null`, and a rate with neither applies every day. So in
+a month without holidays, leave out the whole holiday rate.
+
 With these lines in the example's agreement,
 
     "higher_rates": [
@@ -187,7 +190,8 @@ Proved of warnings and quotes:
 
 Only tested:
 - Before the proofs start: reading the command line, the file and its JSON, with its dates,
-  times and days of the week, and refusing a rate with both `percent` and `hourly_rate`, or neither.
+  times and days of the week, and refusing a rate with both `percent` and `hourly_rate`, or
+  neither, with both `days` and `dates`, or with `null` for one of those two.
 - After they stop: the exit codes, and all that's printed but the `Pay:` and `Total pay:` lines. So
   it's only tested that each day, block, rate, cancellation, warning, quote and CSV row is shown,
   with the right figures and under the right name.

@@ -54,13 +54,16 @@ pub data HigherRate {
   percent: Percent? = none,
   // A flat amount, which is paid in place of the instructor's own rate.
   hourly_rate: Price? = none,
-  days: Weekdays? = none,
-  dates: Dates? = none,
+  // These two are doubly optional to tell a null, which is refused, from a field that's left out.
+  days: Weekdays?? = none,
+  dates: Dates?? = none,
   from: ClockTime? = none,
   until: ClockTime? = none,  // If this is earlier than `from`, the hours wrap round midnight.
 }
   where (percent is none) != (hourly_rate is none),
     "needs either percent or hourly_rate, but not both",
+    days is not some(none), "days can't be null",
+    dates is not some(none), "dates can't be null",
     days is none or dates is none,
     "can't have both days and dates. Write two rates, or list only the dates",
     (from is none) == (until is none), "needs both from and until, or neither",

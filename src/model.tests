@@ -129,11 +129,11 @@ fn date_of(minute: Int) -> time.Date { samples.date(10 + minute / 1440) }
 
 fn meets(rate: HigherRate, minute: Int) -> Bool {
   date = date_of(minute)
-  if rate.days is some(days) and not days.any(day => Int(day) + 1 == date.weekday()) {
+  if rate.days is some(some(days)) and not days.any(day => Int(day) + 1 == date.weekday()) {
     return false
   }
 
-  if rate.dates is some(dates) and not dates.has(date) { return false }
+  if rate.dates is some(some(dates)) and not dates.has(date) { return false }
   (some(from), some(until)) = (rate.from, rate.until) else return true
 
   // Going forward round the clock from `from`, the minute comes before `until` does.

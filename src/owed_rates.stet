@@ -19,16 +19,16 @@ spec fn is_in_hours(rate: HigherRate, since_midnight: Int) -> Bool {
 }
 
 pub spec fn meets(rate: HigherRate, minute: Int) -> Bool {
-  (rate.days is not some(days) or any day in days { Int(day) == weekday_number(minute) })
-    and (rate.dates is not some(dates)
+  (rate.days is not some(some(days)) or any day in days { Int(day) == weekday_number(minute) })
+    and (rate.dates is not some(some(dates))
       or any date in dates { date.day_number() == minute.floor_div(1440) })
     and is_in_hours(rate, minute.floor_mod(1440))
 }
 
 pub proof fn a_rate_goes_by_the_calendar(rate: HigherRate, date: time.Date, at: ClockTime) {
   claim meets(rate, clock.instant(date, at))
-    == ((rate.days is not some(days) or any day in days { Int(day) + 1 == date.weekday() })
-      and (rate.dates is not some(dates) or dates.has(date))
+    == ((rate.days is not some(some(days)) or any day in days { Int(day) + 1 == date.weekday() })
+      and (rate.dates is not some(some(dates)) or dates.has(date))
       and is_in_hours(rate, at.since_midnight))
 }
 
@@ -36,11 +36,13 @@ pub proof fn a_rate_goes_by_the_calendar(rate: HigherRate, date: time.Date, at: 
 pub proof fn a_rate_covers_all_that_it_lists(rate: HigherRate, date: time.Date, at: ClockTime) {
   require is_in_hours(rate, at.since_midnight)
 
-  claim if rate.days is some(days) and any day in days { Int(day) + 1 == date.weekday() } {
+  claim if rate.days is some(some(days)) and any day in days { Int(day) + 1 == date.weekday() } {
     meets(rate, clock.instant(date, at))
   }
 
-  claim if rate.dates is some(dates) and dates.has(date) { meets(rate, clock.instant(date, at)) }
+  claim if rate.dates is some(some(dates)) and dates.has(date) {
+    meets(rate, clock.instant(date, at))
+  }
 }
 
 pub spec fn week_began(minute: Int, first_day: Weekday) -> Int {

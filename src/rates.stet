@@ -194,8 +194,9 @@ fn higher_coverage(rate: HigherRate, at: Instant) -> Coverage {
 }
 
 fn covers_day(rate: HigherRate, at: Instant) -> Bool {
-  (rate.days is not some(days) or days.has(clock.weekday_at(at)))
-    and (rate.dates is not some(dates) or (clock.date_at(at) is some(date) and dates.has(date)))
+  (rate.days is not some(some(days)) or days.has(clock.weekday_at(at)))
+    and (rate.dates is not some(some(dates))
+      or (clock.date_at(at) is some(date) and dates.has(date)))
 }
 
 fn overtime_coverage(overtime: Overtime, paid: [Block], at: Instant) -> Coverage {

@@ -82,6 +82,8 @@ test "a bad higher rate is refused, saying what's wrong" {
     (`"percent": 101, "days": ["mon"]`, `.days[0]": must be Mon, Tue, Wed, Thu, Fri, Sat or Sun`),
     (`"percent": 101, "dates": []`, `.dates": can't be empty`),
     (`"percent": 101, "dates": ["2027-02-29"]`, `.dates[0]": must be a date, such as 2026-01-02`),
+    (`"percent": 101, "days": ["Mon"], "dates": null`, `": dates can't be null`),
+    (`"percent": 101, "days": null, "dates": ["2027-01-11"]`, `": days can't be null`),
     (`"percent": 101, "from": "19:00"`, `": needs both from and until, or neither`),
     (`"percent": 101, "until": "07:00"`, `": needs both from and until, or neither`),
     (
@@ -145,9 +147,9 @@ test "a null counts as left out, for overtime, the most premiums and a cancellat
 test "whatever its days or dates hold, a rate isn't paid on a day that they don't name" (
   sample: json.Sample,
 ) {
-  (field, name) = each(("days", "Mon"), ("dates", "2027-01-11"))
-  value = sample.tree().json()
+  (field, monday, sunday) = each(("days", "Mon", "Sun"), ("dates", "2027-01-11", "2027-01-17"))
+  value = each(sample.tree().json(), "[\"{sunday}\"]")
   rate = "\{\"name\": \"holiday\", \"percent\": 200, \"{field}\": {value}}"
   week = with_terms("\"higher_rates\": [{rate}]") catch _ { return }
-  expect week.statements()[0].days[0].minutes_by_rate[1] == 0 or value.contains(name)
+  expect week.statements()[0].days[0].minutes_by_rate[1] == 0 or value.contains(monday)
 }
