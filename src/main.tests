@@ -639,3 +639,20 @@ test "a rate whose days or dates are null is refused" with scenarios {
   rate = new_year.replace(`"dates": ["2027-01-01"]`, "\"{field}\": null")
   expect_refused(monday_and_sunday([rate]), "\"agreement.higher_rates[0]\": {field} can't be null")
 }
+
+// Both have a lesson from 09:00 to 10:40, at different pools.
+fn two_lessons_at_once(instructors: [(Str, Str)], second: Str) -> Text {
+  lessons = [entry(11, "09:00", 100), entry(11, "09:00", 100, second, "School")]
+  roster_json([higher_rates([])], instructors, lessons)
+}
+
+test "one instructor can't be listed again with a space after her name" with scenarios {
+  expect_refused(
+    two_lessons_at_once([("Ana", "24"), ("Ana ", "24")], "Ana "),
+    `"instructors[1].name": can't start or end with white space`,
+  )
+
+  ana = Roster.from_json(two_lessons_at_once([("Ana", "24")], "Ana")).statements()[0]
+  expect ana.total() == 48
+  expect ana.warnings.any(warning => warning is :overlap(_, _))
+}
