@@ -153,3 +153,30 @@ test "whatever its days or dates hold, a rate isn't paid on a day that they don'
   week = with_terms("\"higher_rates\": [{rate}]") catch _ { return }
   expect week.statements()[0].days[0].minutes_by_rate[1] == 0 or value.contains(monday)
 }
+
+// Every character that has Unicode's White_Space property.
+const white_space = "\t\n\u{b}\u{c}\r \u{85}\u{a0}\u{1680}\u{2028}\u{2029}\u{202f}\u{205f}\u{3000}"
+  + "\u{2000}\u{2001}\u{2002}\u{2003}\u{2004}\u{2005}\u{2006}\u{2007}\u{2008}\u{2009}\u{200a}"
+
+// Lists one more instructor, who has no lessons, and returns their name as it was read.
+fn extra_instructor(name: Str) -> Text {
+  extra = "\{\"name\": {json.quote(name)}, \"hourly_rate\": 24},"
+  edited(`"instructors": [`, `"instructors": [` + extra).schedules[0].instructor.name
+}
+
+test "an instructor's name may have any white space inside it, but none at either end" {
+  space = each(white_space.char_list())
+  expect extra_instructor("Di{space}Lee") == "Di{space}Lee"
+  expect extra_instructor(each("{space}Di", "Di{space}")) fails json.Error {
+    path: "instructors[0].name",
+    ..,
+  }
+}
+
+test "any other character may start or end a name, and makes it someone else's" (drawn: Char) {
+  // These two can't be seen, but Unicode doesn't call them white space.
+  c = each(drawn, '\u{200b}', '\u{feff}')
+  if white_space.char_list().has(c) { return }
+  name = each("{c}Ana", "Ana{c}")
+  expect extra_instructor(name) == name
+}
