@@ -103,4 +103,5 @@
 - Warnings are listed by date. A stretch has the date of its first lesson, and an overlap or a rushed
   trip has the date of its second. Cancellations are listed in order of time.
 - Quotes that tie are in the order in which the roster lists the instructors.
-- Names are matched exactly, including case.
+- Names are matched exactly, including case. Only an instructor's is refused for white space at an
+  end, and not a pool's or a rate's.

@@ -56,6 +56,10 @@ Start from [examples/roster.json](examples/roster.json). An unknown field is ref
 | `instructors` | Each has a `name` and an `hourly_rate` |
 | `lessons` | Each has an `instructor`, `date`, `start`, `minutes` and `pool`, and perhaps `canceled` with its `notice_minutes` |
 
+An instructor's name can't start or end with white space, as Unicode defines it, such as a tab or a
+no-break space. Names are otherwise matched exactly. So names that only look alike, such as two
+spellings of "Zoë", are two people: each is paid, with no warning if their lessons overlap.
+
 A time is on the 24-hour clock, with two digits for the hour, in a roster and in `--start`. So
 "04:30" is the morning, and "4:30" is refused.
 

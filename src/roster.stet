@@ -1,6 +1,7 @@
 // The library's front door: a checked roster, and a pay statement for each of its instructors.
 import json { Json }
 import time
+import unicode
 import ./agreement { Agreement, Count, HigherRate, Money, Price }
 import ./bookings { Booking }
 import ./clock { ClockTime }
@@ -20,7 +21,10 @@ pub data Input {
 
 pub Input is Json
 
-pub data Instructor { name: Name, hourly_rate: Price }
+// Names are matched exactly, so a stray space would make two people of one.
+pub type InstructorName = Name where unicode.trim(it) == it, "can't start or end with white space"
+
+pub data Instructor { name: InstructorName, hourly_rate: Price }
 
 pub data Entry {
   instructor: Name,

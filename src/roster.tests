@@ -180,3 +180,14 @@ test "any other character may start or end a name, and makes it someone else's" 
   name = each("{c}Ana", "Ana{c}")
   expect extra_instructor(name) == name
 }
+
+test "two spellings of a name that only look alike are two people" {
+  source = example_json().replace("Ana", "Zo\u{eb}").replace("Ben", "Zoe\u{308}")
+  expect Roster.from_json(source).statements().map(statement => "{statement.total()}")
+    == ["124.50", "57.33", "0.00"]
+}
+
+test "a pool's or a rate's name may still end with a space" {
+  expect edited("Lido", "Lido ").pools.has("Lido ")
+  expect refusal_of(rates_named("late", "late ")) == "accepted"
+}
