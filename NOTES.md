@@ -1,9 +1,9 @@
 # Notes
 
 ## Open questions
-1. **Should a flat rate apply to someone whose own rate is higher?** A flat rate is paid "instead of"
-   the instructor's own, but a flat 34.00 would cut the pay of someone on 40.00, against rule 9.
-   Today rule 9 wins: they keep their 40.00, and those minutes aren't shown under the flat rate.
+1. **Should `null` count as left out for `higher_rates` and `travel`?** The owner says that any
+   optional field but `days` and `dates` "still" does, but these two lists have always refused it.
+   Today they still do, with a message that names the field, so nobody gets the wrong pay by it.
 
 ## Rules that must always hold
 1. Every minute that I teach is paid.
@@ -65,7 +65,8 @@
 - Rates never stack. A minute goes to whichever pays that instructor most, compared exactly, so a
   flat 26.88 beats 125% of 21.50. A tie goes to the first listed, with overtime last. A minute that no
   rate covers is "ordinary". Premiums aren't raised.
-- A flat rate below an instructor's own rate is passed over for them. One that's equal to it applies.
+- Someone whose own rate is above a flat rate keeps their own, and those minutes aren't shown under
+  the flat rate. One that's equal to their own applies.
 - Of two percentages the higher wins, even on an hourly rate of 0.00, where both pay nothing. Only the
   winner is compared with the flat rates.
 - Wages are rounded once for each instructor and day, to the nearest cent, with half a cent going up.
@@ -96,8 +97,9 @@
 - `payroll` prints only CSV, with no warnings, for the days from `--from` to `--to`, both included.
   It has a column for every rate, and a row for every instructor in the roster's order. A block's
   minutes go with its day, and paid minutes outside the range still count toward their week's overtime.
-- In the CSV, control characters in names are replaced as in `pay`, and a field with a comma or a
-  double quote goes in double quotes, with inner ones doubled.
+- Control characters, direction marks and line separators in names are replaced with U+FFFD when
+  they're printed, by all three commands.
+- In the CSV, a field with a comma or a double quote goes in double quotes, with inner ones doubled.
 - A name that starts with `=`, `+`, `-` or `@` goes into the CSV as it is, since the payroll program
   matches names exactly.
 - Warnings are listed by date. A stretch has the date of its first lesson, and an overlap or a rushed

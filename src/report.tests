@@ -1,5 +1,7 @@
+import json
 import ./agreement { HigherRate, WaterLimits }
 import ./blocks { paid_blocks }
+import ./payroll { Period, payroll_for }
 import ./roster { Instructor, Roster, Schedule }
 import ./samples { canceled, date, example_json, flat, lesson, rate, taught, terms, town }
 
@@ -35,6 +37,18 @@ test "an instructor's or a pool's name adds no line to the statements or the quo
     == statements_text(plain.statements(), terms()).lines().size
   expect quotes_text(quotes.quote_extra(forged, extra), terms()).lines().size
     == quotes_text(quotes.quote_extra(plain, extra), terms()).lines().size
+}
+
+test "direction marks and line separators in a name are replaced, as control characters are" {
+  mark = each('\u{1b}', '\u{200e}', '\u{202a}', '\u{202e}', '\u{2066}', '\u{2028}', '\u{2029}')
+  week = Roster.from_json(example_json().replace(`"Ana"`, json.quote("A{mark}na")))
+  rows = payroll_for(week, Period { from: date(11), to: date(11) })
+  printed = each(
+    statements_text(week.statements(), terms()),
+    quotes_text(quotes.quote_extra(week, lesson("16:00")), terms()),
+    payroll_csv(rows, terms()),
+  )
+  expect printed.contains("A\u{fffd}na") and not printed.contains("{mark}")
 }
 
 test "a rate's name adds no line to a statement" {

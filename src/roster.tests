@@ -137,6 +137,10 @@ test "a null counts as left out, in a rate's amounts and hours" {
   expect with_terms("{start}, {left_out}}]").agreement == with_terms("{start}}]").agreement
 }
 
+test "a null is refused for the list of higher rates" {
+  expect refusal_of(`"higher_rates": null`) == `"agreement.higher_rates": is null`
+}
+
 test "a null counts as left out, for overtime, the most premiums and a cancellation" {
   expect with_terms(`"overtime": null`).agreement.overtime is none
   expect edited(`"max_per_day": 1`, `"max_per_day": null`).agreement.split_day.max_per_day is none
