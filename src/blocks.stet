@@ -183,6 +183,8 @@ fn group(sorted: [Lesson], agreement: Agreement, pools: Pools) -> List<Block> {
     }
 
     invariant block.start <= sorted[index - 1].starts_at() - changing.before_minutes
+
+    // A gap is measured from the lesson that ends last, which is also where a trip starts.
     invariant block.work_end == came_from(sorted, index).ends_at() + changing.after_minutes
 
     invariant blocks.flat_map(closed => closed.lessons) + block.lessons == sorted[..index]
@@ -193,7 +195,6 @@ fn group(sorted: [Lesson], agreement: Agreement, pools: Pools) -> List<Block> {
       max(work_start(lesson, changing, travel), came_from(sorted, index).ends_at()),
       lesson.starts_at() - changing.before_minutes,
     )
-    prove duties[index].end == lesson.ends_at() + changing.after_minutes
     if agreement.pays_gap(work_start(lesson, changing, travel) - block.work_end) {
       block.add(lesson, changing, travel)
     } else {

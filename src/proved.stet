@@ -85,9 +85,6 @@ pub proof fn travel_is_paid(
     prove sorted[index..].has(to)
     prove came_from(sorted, index).ends_at() == from.ends_at()
     a_tie_goes_to_the_later_date(sorted, index, from)
-    clock.instants_follow_the_calendar(to.date, to.start, sorted[index].date, sorted[index].start)
-    clock.instants_follow_the_calendar(sorted[index].date, sorted[index].start, to.date, to.start)
-    prove came_from(sorted, index).date == sorted[index].date
     prove travel_before(sorted, index, pools) >= pools.trip_minutes(from.pool, to.pool)
     duty = duties_of(sorted, agreement, pools)[index]
     prove duty.start <= minute < duty.end
@@ -307,7 +304,6 @@ pub proof fn only_enough_notice_takes_away_a_lessons_pay(
   }
 
   if Roster(input) returns week and week.statements() returns statements {
-    prove any instructor in input.instructors { instructor.name == entry.instructor }
     if input.instructors.find_where(instructor => instructor.name == entry.instructor) is some(at) {
       schedule = week.schedules[at]
       lesson = Lesson {

@@ -143,6 +143,7 @@ fn highest_rate(
     }
   }
 
+  // Every rate has now been tried, so only the two winners are left to compare.
   prove every minute in at..until {
     is_highest_percentage(rates, best_percentage, paid, minute)
       and is_highest_flat(rates, best_flat, paid, minute)
