@@ -3,12 +3,26 @@ import json
 import server/scenarios { CommandResult, run_command }
 import ./samples { example_json, overtime_json }
 
-fn with_tool(scene: fn()) {
-  scenarios.run(main, autostart: false, files: [("roster.json", example_json())], scene)
+with scenarios
+
+// The machine has the example as roster.json.
+fn swimpay(arguments: Str, input: Str = "") -> CommandResult {
+  var ended = CommandResult {}
+  scenarios.run(main, autostart: false, files: [("roster.json", example_json())], () => {
+    ended = run_command(arguments, input: input)
+  })
+
+  ended
 }
+
+fn success(stdout: Str) -> CommandResult { CommandResult { stdout } }
 
 fn refusal(exit_code: u8, message: Str) -> CommandResult {
   CommandResult { exit_code, stderr: "swimpay: {message}\n" }
+}
+
+fn expect_total_pay(input: Str, total: Str) {
+  expect swimpay("pay -", input).stdout.ends_with("Total pay: {total}\n")
 }
 
 const example_pay = """
@@ -33,11 +47,9 @@ const example_pay = """
 
   """
 
-test "pay prints the statements, from a file or standard input" with scenarios {
-  with_tool(() => {
-    expect run_command("pay roster.json") == CommandResult { stdout: example_pay }
-    expect run_command("pay -", input: example_json()) == CommandResult { stdout: example_pay }
-  })
+test "pay prints the statements, from a file or standard input" {
+  expect swimpay("pay roster.json") == success(example_pay)
+  expect swimpay("pay -", example_json()) == success(example_pay)
 }
 
 const example_quotes = """
@@ -48,52 +60,34 @@ const example_quotes = """
 
   """
 
-test "quote prices a lesson, and refuses one that can't be taught" with scenarios {
+test "quote prices a lesson, and refuses one that can't be taught" {
   quote = "quote roster.json --date 2027-01-11"
-  with_tool(() => {
-    expect run_command("{quote} --start 16:30 --minutes 30 --pool School")
-      == CommandResult { stdout: example_quotes }
-    expect run_command("{quote} --start 16:30 --minutes 30 --pool Sea")
-      == refusal(1, `"Sea" isn't one of the pools`)
-    expect run_command("{quote} --start 16:30 --minutes 0 --pool School").exit_code == 2
-    expect run_command("{quote} --start 25:00 --minutes 30 --pool School").exit_code == 2
-  })
+  expect swimpay("{quote} --start 16:30 --minutes 30 --pool School") == success(example_quotes)
+  expect swimpay("{quote} --start 16:30 --minutes 30 --pool Sea")
+    == refusal(1, `"Sea" isn't one of the pools`)
+  expect swimpay("{quote} --start 16:30 --minutes 0 --pool School").exit_code == 2
+  expect swimpay("{quote} --start 25:00 --minutes 30 --pool School").exit_code == 2
 }
 
-test "quote prints both water warnings for a lesson that passes both limits" with scenarios {
-  with_tool(() => {
-    quoted =
-      run_command("quote roster.json --date 2027-01-12 --start 07:00 --minutes 241 --pool Lido")
-    warnings =
-      "  Warning: 2027-01-12: 241 min in the water without a rest, 07:00-11:01 (limit 120)\n"
-        + "  Warning: 2027-01-12: 241 min in the water that day (limit 240)\n"
-    offers = ["Ben: 93.53", "Cleo: 95.70", "Ana: 104.40"]
-    expect quoted == CommandResult {
-      stdout: offers.map(offer => "{offer}, for 261 more paid min\n{warnings}").join(""),
-    }
-  })
+test "quote prints both water warnings for a lesson that passes both limits" {
+  quoted = swimpay("quote roster.json --date 2027-01-12 --start 07:00 --minutes 241 --pool Lido")
+  warnings = "  Warning: 2027-01-12: 241 min in the water without a rest, 07:00-11:01 (limit 120)\n"
+    + "  Warning: 2027-01-12: 241 min in the water that day (limit 240)\n"
+  offers = ["Ben: 93.53", "Cleo: 95.70", "Ana: 104.40"]
+  expect quoted
+    == success(offers.map(offer => "{offer}, for 261 more paid min\n{warnings}").join(""))
 }
 
 const bad_time =
   "must be a time from 00:00 to 23:59. The hour needs two digits, on the 24-hour clock"
 
-test "a bad roster exits with 1, and one that can't be read with 2" with scenarios {
-  with_tool(() => {
-    expect run_command("pay -", input: example_json().replace("07:30", "7.30"))
-      == refusal(1, "\"lessons[1].start\": {bad_time}")
-    expect run_command("pay -", input: example_json().replace(`"name": "Ben"`, `"name": "Bo"`))
-      == refusal(1, `lesson 6: "Ben" isn't one of the instructors`)
-    expect run_command("pay x") == refusal(2, `"x": no such file or folder`)
-    expect run_command("pay").exit_code == 2
-  })
-}
-
-test "a damaged roster is paid or refused, and never crashes" (position: u16, new_byte: u8?) {
-  var source = example_json().into_bytes()
-  index = Int(position) % source.size
-  if new_byte is some(byte) { source[index] = byte } else { source.truncate(index) }
-  loaded = Roster.from_json(source) catch _ { return }
-  expect report.statements_text(loaded.statements(), loaded.agreement).contains("Total pay")
+test "a bad roster exits with 1, and one that can't be read with 2" {
+  expect swimpay("pay -", example_json().replace("07:30", "7.30"))
+    == refusal(1, "\"lessons[1].start\": {bad_time}")
+  expect swimpay("pay -", example_json().replace(`"name": "Ben"`, `"name": "Bo"`))
+    == refusal(1, `lesson 6: "Ben" isn't one of the instructors`)
+  expect swimpay("pay x") == refusal(2, `"x": no such file or folder`)
+  expect swimpay("pay").exit_code == 2
 }
 
 // Returns a roster with the example's agreement and pools, and some more terms.
@@ -129,7 +123,7 @@ const evening = `{"name": "evening", "percent": 125, "from": "19:00", "until": "
 const weekend = `{"name": "weekend", "percent": 150, "days": ["Sat", "Sun"]}`
 const holiday = `{"name": "holiday", "percent": 200, "dates": ["2027-01-26"]}`
 
-test "pay shows the rates of each day that isn't all ordinary" with scenarios {
+test "pay shows the rates of each day that isn't all ordinary" {
   lessons = [
     entry(11, "07:00", 30),
     entry(11, "18:30", 30, pool: "School"),
@@ -158,19 +152,15 @@ test "pay shows the rates of each day that isn't all ordinary" with scenarios {
     Total pay: 331.50
 
     """
-  with_tool(() => {
-    expect run_command("pay -", input: input) == CommandResult { stdout }
-  })
+  expect swimpay("pay -", input) == success(stdout)
 }
 
-test "a roster that lists a rate twice exits with 1" with scenarios {
+test "a roster that lists a rate twice exits with 1" {
   input = roster_json([higher_rates([evening, weekend.replace("weekend", "evening")])], [], [])
-  with_tool(() => {
-    expect run_command("pay -", input: input) == refusal(1, `the rate "evening" is listed twice`)
-  })
+  expect swimpay("pay -", input) == refusal(1, `the rate "evening" is listed twice`)
 }
 
-test "pay counts overtime through each week" with scenarios {
+test "pay counts overtime through each week" {
   lessons = [
     entry(11, "09:00", 120),
     entry(12, "09:00", 30),
@@ -199,12 +189,10 @@ test "pay counts overtime through each week" with scenarios {
     Total pay: 300.00
 
     """
-  with_tool(() => {
-    expect run_command("pay -", input: input) == CommandResult { stdout }
-  })
+  expect swimpay("pay -", input) == success(stdout)
 }
 
-test "pay splits a block between two weeks, and rounds each day once" with scenarios {
+test "pay splits a block between two weeks, and rounds each day once" {
   rates = higher_rates([
     `{"name": "Friday morning", "percent": 133, "days": ["Fri"], "from": "06:00", "until": "09:07"}`,
     `{"name": "Sunday", "percent": 125, "days": ["Sun"]}`,
@@ -227,12 +215,10 @@ test "pay splits a block between two weeks, and rounds each day once" with scena
     Total pay: 143.57
 
     """
-  with_tool(() => {
-    expect run_command("pay -", input: input) == CommandResult { stdout }
-  })
+  expect swimpay("pay -", input) == success(stdout)
 }
 
-test "a quote includes the overtime that it pushes onto later days" with scenarios {
+test "a quote includes the overtime that it pushes onto later days" {
   input = roster_json(
     [higher_rates([evening]), overtime_json(300, 150, "Mon")],
     [("Ana", "24"), ("Ben", "21.5"), ("Cleo", "22")],
@@ -248,15 +234,11 @@ test "a quote includes the overtime that it pushes onto later days" with scenari
     Ben: 62.70, for 120 more paid min
 
     """
-  with_tool(() => {
-    expect run_command(
-      "quote - --date 2027-01-12 --start 17:30 --minutes 30 --pool Lido",
-      input: input,
-    ) == CommandResult { stdout }
-  })
+  expect swimpay("quote - --date 2027-01-12 --start 17:30 --minutes 30 --pool Lido", input)
+    == success(stdout)
 }
 
-test "payroll prints a column for each rate, and a row for each instructor" with scenarios {
+test "payroll prints a column for each rate, and a row for each instructor" {
   lee = `Lee, "Ben"`
   input = roster_json(
     [higher_rates([evening, weekend, holiday]), overtime_json(300, 175, "Sat")],
@@ -279,13 +261,10 @@ test "payroll prints a column for each rate, and a row for each instructor" with
     Cleo,0,0,0,0,0,0.00,0.00,0.00
 
     """
-  with_tool(() => {
-    expect run_command("payroll - --from 2027-01-13 --to 2027-01-16", input: input)
-      == CommandResult { stdout }
-  })
+  expect swimpay("payroll - --from 2027-01-13 --to 2027-01-16", input) == success(stdout)
 }
 
-test "payroll has only ordinary minutes for a plain agreement, and no warnings" with scenarios {
+test "payroll has only ordinary minutes for a plain agreement, and no warnings" {
   stdout = """
     instructor,ordinary min,wages,premiums,total
     Ana,280,112.00,12.50,124.50
@@ -293,40 +272,31 @@ test "payroll has only ordinary minutes for a plain agreement, and no warnings" 
     Cleo,0,0.00,0.00,0.00
 
     """
-  with_tool(() => {
-    expect run_command("payroll roster.json --from 2027-01-11 --to 2027-01-11")
-      == CommandResult { stdout }
-  })
+  expect swimpay("payroll roster.json --from 2027-01-11 --to 2027-01-11") == success(stdout)
 }
 
-test "payroll exits with 2 for a missing or bad date, or dates out of order" with scenarios {
+test "payroll exits with 2 for a missing or bad date, or dates out of order" {
   (dates, message) = each(
     ("--from 2027-01-12 --to 2027-01-11", "--from is after --to"),
     ("--from 2027-01-11", "--to"),
     ("--to 2027-01-11", "--from"),
     ("--from 2027-01-11 --to 2027-02-30", "--to must be a date"),
   )
-  with_tool(() => {
-    refused = run_command("payroll roster.json {dates}")
-    expect refused.exit_code == 2 and refused.stdout == "" and refused.stderr.contains(message)
-  })
+  refused = swimpay("payroll roster.json {dates}")
+  expect refused.exit_code == 2 and refused.stdout == "" and refused.stderr.contains(message)
 }
 
-test "payroll fails as pay does for a bad or unreadable roster" with scenarios {
+test "payroll fails as pay does for a bad or unreadable roster" {
   dates = "--from 2027-01-11 --to 2027-01-11"
-  with_tool(() => {
-    expect run_command(
-      "payroll - {dates}",
-      input: example_json().replace(`"name": "Ben"`, `"name": "Bo"`),
-    ) == refusal(1, `lesson 6: "Ben" isn't one of the instructors`)
-    expect run_command("payroll x {dates}") == refusal(2, `"x": no such file or folder`)
-  })
+  expect swimpay("payroll - {dates}", example_json().replace(`"name": "Ben"`, `"name": "Bo"`))
+    == refusal(1, `lesson 6: "Ben" isn't one of the instructors`)
+  expect swimpay("payroll x {dates}") == refusal(2, `"x": no such file or folder`)
 }
 
 const new_year = `{"name": "holiday", "hourly_rate": 34, "dates": ["2027-01-01"]}`
 const late = `{"name": "evening", "percent": 150, "from": "19:00", "until": "07:00"}`
 
-test "pay gives everyone the same flat rate, for every kind of paid minute" with scenarios {
+test "pay gives everyone the same flat rate, for every kind of paid minute" {
   lessons = [
     entry(1, "09:00", 30),
     entry(1, "16:00", 30, notice: 60),
@@ -354,12 +324,10 @@ test "pay gives everyone the same flat rate, for every kind of paid minute" with
     Total pay: 259.50
 
     """
-  with_tool(() => {
-    expect run_command("pay -", input: input) == CommandResult { stdout }
-  })
+  expect swimpay("pay -", input) == success(stdout)
 }
 
-test "pay gives each instructor whichever rate pays them most" with scenarios {
+test "pay gives each instructor whichever rate pays them most" {
   lessons = [entry(1, "18:30", 60), entry(1, "18:30", 60, "Ben")]
   input = roster_json([higher_rates([new_year, late])], [("Ana", "24"), ("Ben", "21.5")], lessons)
   stdout = """
@@ -378,12 +346,10 @@ test "pay gives each instructor whichever rate pays them most" with scenarios {
     Total pay: 138.67
 
     """
-  with_tool(() => {
-    expect run_command("pay -", input: input) == CommandResult { stdout }
-  })
+  expect swimpay("pay -", input) == success(stdout)
 }
 
-test "pay prefers a flat rate that's ahead by half a cent" with scenarios {
+test "pay prefers a flat rate that's ahead by half a cent" {
   rates = higher_rates([evening, new_year.replace("34", "26.88")])
   input = roster_json([rates], [("Ben", "21.5")], [entry(1, "23:00", 30, "Ben")])
   stdout = """
@@ -396,12 +362,10 @@ test "pay prefers a flat rate that's ahead by half a cent" with scenarios {
     Total pay: 53.76
 
     """
-  with_tool(() => {
-    expect run_command("pay -", input: input) == CommandResult { stdout }
-  })
+  expect swimpay("pay -", input) == success(stdout)
 }
 
-test "pay keeps an instructor's own rate where a flat rate is lower" with scenarios {
+test "pay keeps an instructor's own rate where a flat rate is lower" {
   lessons = [entry(1, "09:00", 30), entry(1, "09:00", 30, "Ben")]
   input = roster_json([higher_rates([new_year])], [("Ana", "40"), ("Ben", "34")], lessons)
   stdout = """
@@ -419,12 +383,10 @@ test "pay keeps an instructor's own rate where a flat rate is lower" with scenar
     Total pay: 148.00
 
     """
-  with_tool(() => {
-    expect run_command("pay -", input: input) == CommandResult { stdout }
-  })
+  expect swimpay("pay -", input) == success(stdout)
 }
 
-test "payroll has a column for a flat rate, which ties as any other does" with scenarios {
+test "payroll has a column for a flat rate, which ties as any other does" {
   flat_weekend = `{"name": "weekend", "hourly_rate": 36, "days": ["Sat", "Sun"]}`
   input = roster_json(
     [higher_rates([late, flat_weekend]), overtime_json(180, 150, "Mon")],
@@ -441,13 +403,10 @@ test "payroll has a column for a flat rate, which ties as any other does" with s
     Cleo,120,30,60,30,127.00,0.00,127.00
 
     """
-  with_tool(() => {
-    expect run_command("payroll - --from 2027-01-11 --to 2027-01-17", input: input)
-      == CommandResult { stdout }
-  })
+  expect swimpay("payroll - --from 2027-01-11 --to 2027-01-17", input) == success(stdout)
 }
 
-test "a quote prices a lesson at a flat rate" with scenarios {
+test "a quote prices a lesson at a flat rate" {
   input = roster_json(
     [higher_rates([new_year])],
     [("Ana", "24"), ("Ben", "21.5"), ("Cleo", "22")],
@@ -459,25 +418,19 @@ test "a quote prices a lesson at a flat rate" with scenarios {
     Ben: 68.00, for 120 more paid min
 
     """
-  with_tool(() => {
-    expect run_command(
-      "quote - --date 2027-01-01 --start 10:30 --minutes 45 --pool Lido",
-      input: input,
-    ) == CommandResult { stdout }
-  })
+  expect swimpay("quote - --date 2027-01-01 --start 10:30 --minutes 45 --pool Lido", input)
+    == success(stdout)
 }
 
-test "a rate with both a percent and an hourly rate, or neither, exits with 1" with scenarios {
+test "a rate with both a percent and an hourly rate, or neither, exits with 1" {
   fields = each(`"hourly_rate": 34, "percent": 150,`, "")
   rates = higher_rates([new_year.replace(`"hourly_rate": 34,`, fields)])
   input = roster_json([rates], [("Ana", "24"), ("Ben", "21.5")], [])
   message = `"agreement.higher_rates[0]": needs either percent or hourly_rate, but not both`
-  with_tool(() => {
-    expect run_command("pay -", input: input) == refusal(1, message)
-  })
+  expect swimpay("pay -", input) == refusal(1, message)
 }
 
-test "payroll keeps names that start like a formula" with scenarios {
+test "payroll keeps names that start like a formula" {
   early = `{"name": "+early", "hourly_rate": 30.25, "from": "05:00", "until": "07:00"}`
   input = roster_json([higher_rates([early])], [("@Dee", "20")], [entry(11, "06:45", 30, "@Dee")])
   stdout = """
@@ -485,10 +438,7 @@ test "payroll keeps names that start like a formula" with scenarios {
     @Dee,95,25,44.27,0.00,44.27
 
     """
-  with_tool(() => {
-    expect run_command("payroll - --from 2027-01-11 --to 2027-01-11", input: input)
-      == CommandResult { stdout }
-  })
+  expect swimpay("payroll - --from 2027-01-11 --to 2027-01-11", input) == success(stdout)
 }
 
 const roster_commands = [
@@ -498,11 +448,7 @@ const roster_commands = [
 ]
 
 fn expect_refused(input: Text, message: Str) {
-  with_tool(() => {
-    for command in roster_commands {
-      expect run_command(command, input: input) == refusal(1, message)
-    }
-  })
+  for command in roster_commands { expect swimpay(command, input) == refusal(1, message) }
 }
 
 // Returns a roster in which Ana is paid for two hours on Monday the 11th, and on Sunday the 17th.
@@ -511,7 +457,7 @@ fn monday_and_sunday(rates: [Str]) -> Text {
   roster_json([higher_rates(rates)], [("Ana", "24")], lessons)
 }
 
-test "a rate with both days and dates is refused, even if they coincide" with scenarios {
+test "a rate with both days and dates is refused, even if they coincide" {
   date = each("2027-01-11", "2027-01-17")
   rate = `{"name": "Sundays and holidays", "percent": 200, "days": ["Sun"], "dates": ["DATE"]}`
   expect_refused(
@@ -521,27 +467,25 @@ test "a rate with both days and dates is refused, even if they coincide" with sc
   )
 }
 
-test "Sundays and holidays are both paid when they're written as two rates" with scenarios {
+test "Sundays and holidays are both paid when they're written as two rates" {
   input = monday_and_sunday([
     `{"name": "Sundays", "percent": 200, "days": ["Sun"]}`,
     `{"name": "holidays", "percent": 200, "dates": ["2027-01-11"]}`,
   ])
-  with_tool(() => {
-    expect run_command("pay -", input: input).stdout.ends_with("Total pay: 192.00\n")
-  })
+  expect_total_pay(input, "192.00")
 }
 
 fn afternoon_and(start: Str) -> Text {
   roster_json([higher_rates([])], [("Ana", "24")], [entry(11, "15:30", 60), entry(11, start, 30)])
 }
 
-test "a lesson at 4:30 is refused, and one at 04:30 is in the morning" with scenarios {
+test "a lesson at 4:30 is refused, and one at 04:30 is in the morning" {
   expect_refused(afternoon_and("4:30"), "\"lessons[1].start\": {bad_time}")
-  expect Roster.from_json(afternoon_and("04:30")).statements()[0].total() == 108.50
-  expect Roster.from_json(afternoon_and("16:30")).statements()[0].total() == 48
+  expect_total_pay(afternoon_and("04:30"), "108.50")
+  expect_total_pay(afternoon_and("16:30"), "48.00")
 }
 
-test "a rate's hour with one digit is refused" with scenarios {
+test "a rate's hour with one digit is refused" {
   (field, hours) = each(("from", "19:00"), ("until", "07:00"))
   expect_refused(
     monday_and_sunday([evening.replace(hours, "4:30")]),
@@ -549,11 +493,9 @@ test "a rate's hour with one digit is refused" with scenarios {
   )
 }
 
-test "a quote for 4:30 exits with 2" with scenarios {
-  with_tool(() => {
-    expect run_command("quote roster.json --date 2027-01-11 --start 4:30 --minutes 30 --pool Lido")
-      == refusal(2, "--start {bad_time} (see --help)")
-  })
+test "a quote for 4:30 exits with 2" {
+  expect swimpay("quote roster.json --date 2027-01-11 --start 4:30 --minutes 30 --pool Lido")
+    == refusal(2, "--start {bad_time} (see --help)")
 }
 
 // The day before's lesson at the School ends in the same minute as the first one on the 12th.
@@ -562,7 +504,7 @@ fn past_midnight(last: Text, notice: Int?) -> Text {
   roster_json([higher_rates([])], [("Ana", "24")], lessons)
 }
 
-test "no trip is paid from the day before's lesson" with scenarios {
+test "no trip is paid from the day before's lesson" {
   input = past_midnight(entry(12, "09:00", 120), 90)
   stdout = """
     Ana, at 24.00 an hour
@@ -576,12 +518,10 @@ test "no trip is paid from the day before's lesson" with scenarios {
     Total pay: 104.00
 
     """
-  with_tool(() => {
-    expect run_command("pay -", input: input) == CommandResult { stdout }
-  })
+  expect swimpay("pay -", input) == success(stdout)
 }
 
-test "a trip from the day before's lesson doesn't shorten a gap" with scenarios {
+test "a trip from the day before's lesson doesn't shorten a gap" {
   input = past_midnight(entry(12, "01:30", 30), 90)
   stdout = """
     Ana, at 24.00 an hour
@@ -595,18 +535,15 @@ test "a trip from the day before's lesson doesn't shorten a gap" with scenarios 
     Total pay: 96.00
 
     """
-  with_tool(() => {
-    expect run_command("pay -", input: input) == CommandResult { stdout }
-  })
+  expect swimpay("pay -", input) == success(stdout)
 }
 
 test "the day before's lesson brings no trip when it's taught either" {
   (last, pay) = each((entry(12, "09:00", 120), "104.00"), (entry(12, "01:30", 30), "96.00"))
-  expect "{Roster.from_json(past_midnight(last, none)).statements()[0].total()}" == pay
+  expect_total_pay(past_midnight(last, none), pay)
 }
 
-test "of lessons that end together, the trip is from the one with the next one's date"
-    with scenarios {
+test "of lessons that end together, the trip is from the one with the next one's date" {
   lessons = [
     entry(11, "23:30", 60, pool: "Annex"),
     entry(12, "00:00", 30, pool: "School"),
@@ -629,12 +566,10 @@ test "of lessons that end together, the trip is from the one with the next one's
     Total pay: 112.00
 
     """
-  with_tool(() => {
-    expect run_command("pay -", input: input) == CommandResult { stdout }
-  })
+  expect swimpay("pay -", input) == success(stdout)
 }
 
-test "a rate whose days or dates are null is refused" with scenarios {
+test "a rate whose days or dates are null is refused" {
   field = each("days", "dates")
   rate = new_year.replace(`"dates": ["2027-01-01"]`, "\"{field}\": null")
   expect_refused(monday_and_sunday([rate]), "\"agreement.higher_rates[0]\": {field} can't be null")
@@ -646,13 +581,13 @@ fn two_lessons_at_once(instructors: [(Str, Str)], second: Str) -> Text {
   roster_json([higher_rates([])], instructors, lessons)
 }
 
-test "one instructor can't be listed again with a space after her name" with scenarios {
+test "one instructor can't be listed again with a space after her name" {
   expect_refused(
     two_lessons_at_once([("Ana", "24"), ("Ana ", "24")], "Ana "),
     `"instructors[1].name": can't start or end with white space`,
   )
 
-  ana = Roster.from_json(two_lessons_at_once([("Ana", "24")], "Ana")).statements()[0]
-  expect ana.total() == 48
-  expect ana.warnings.any(warning => warning is :overlap(_, _))
+  one_ana = two_lessons_at_once([("Ana", "24")], "Ana")
+  expect_total_pay(one_ana, "48.00")
+  expect swimpay("pay -", one_ana).stdout.contains("at Lido overlaps 09:00-10:40 at School")
 }

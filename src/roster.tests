@@ -1,3 +1,4 @@
+import ./report
 import ./samples { canceled, example_json, lesson, overtime_json }
 
 fn edited(from: Str, to: Str) -> Roster { Roster.from_json(example_json().replace(from, to)) }
@@ -40,6 +41,14 @@ test "a misspelled, missing or out-of-range value is refused" {
     ("2027-01-11", "2027-02-30"),
   )
   expect edited(from, to) fails json.Error { .. }
+}
+
+test "a damaged roster is paid or refused, and never crashes" (position: u16, new_byte: u8?) {
+  var source = example_json().into_bytes()
+  index = Int(position) % source.size
+  if new_byte is some(byte) { source[index] = byte } else { source.truncate(index) }
+  loaded = Roster.from_json(source) catch _ { return }
+  expect report.statements_text(loaded.statements(), loaded.agreement).contains("Total pay")
 }
 
 fn with_terms(terms: Str) -> Roster { edited(`"water":`, terms + `, "water":`) }
