@@ -1,7 +1,9 @@
 // These tests run the real main on a simulated machine.
-import json
 import server/scenarios { CommandResult, run_command }
-import ./samples { example_json, overtime_json }
+import ./sample_json {
+  entry, evening, example_json, flat_holiday, higher_rates, holiday, overtime_json, roster_json,
+  weekend,
+}
 
 with scenarios
 
@@ -90,39 +92,6 @@ test "a bad roster exits with 1, and one that can't be read with 2" {
   expect swimpay("pay").exit_code == 2
 }
 
-// Returns a roster with the example's agreement and pools, and some more terms.
-fn roster_json(terms: [Text], instructors: [(Str, Str)], lessons: [Text]) -> Text {
-  example = example_json().replace(`"water":`, terms.join(", ") + `, "water":`)
-  (start, _) = example.cut_text(`"instructors"`)
-  people =
-    instructors.map(((name, rate)) => "\{\"name\": {json.quote(name)}, \"hourly_rate\": {rate}}")
-  "{start}\"instructors\": [{people.join(", ")}], \"lessons\": [{lessons.join(", ")}]}"
-}
-
-fn entry(
-  day: Int,
-  start: Str,
-  minutes: Int,
-  who: Str = "Ana",
-  pool: Str = "Lido",
-  notice: Int? = none,
-) -> Text {
-  when = "\"date\": \"{samples.date(day)}\", \"start\": \"{start}\", \"minutes\": {minutes}"
-  canceled = if notice is some(given) {
-    ", \"canceled\": \{\"notice_minutes\": {given}}"
-  } else {
-    ""
-  }
-
-  "\{\"instructor\": {json.quote(who)}, {when}, \"pool\": \"{pool}\"{canceled}}"
-}
-
-fn higher_rates(rates: [Str]) -> Text { "\"higher_rates\": [{rates.join(", ")}]" }
-
-const evening = `{"name": "evening", "percent": 125, "from": "19:00", "until": "07:00"}`
-const weekend = `{"name": "weekend", "percent": 150, "days": ["Sat", "Sun"]}`
-const holiday = `{"name": "holiday", "percent": 200, "dates": ["2027-01-26"]}`
-
 test "pay shows the rates of each day that isn't all ordinary" {
   lessons = [
     entry(11, "07:00", 30),
@@ -131,7 +100,7 @@ test "pay shows the rates of each day that isn't all ordinary" {
     entry(16, "18:00", 90, notice: 60),
     entry(26, "18:30", 60),
   ]
-  input = roster_json([higher_rates([evening, weekend, holiday])], [("Ana", "24")], lessons)
+  input = roster_json(lessons, [higher_rates([evening(125), weekend, holiday])])
   stdout = """
     Ana, at 24.00 an hour
       2027-01-11: 103.00 for 240 min + 12.50 for 1 long break = 115.50
@@ -156,7 +125,7 @@ test "pay shows the rates of each day that isn't all ordinary" {
 }
 
 test "a roster that lists a rate twice exits with 1" {
-  input = roster_json([higher_rates([evening, weekend.replace("weekend", "evening")])], [], [])
+  input = roster_json([], [higher_rates([evening(125), weekend.replace("weekend", "evening")])], [])
   expect swimpay("pay -", input) == refusal(1, `the rate "evening" is listed twice`)
 }
 
@@ -168,8 +137,8 @@ test "pay counts overtime through each week" {
     entry(16, "09:00", 60),
     entry(18, "09:00", 60),
   ]
-  terms = [higher_rates([evening, weekend]), overtime_json(300, 150, "Mon")]
-  input = roster_json(terms, [("Ana", "24")], lessons)
+  terms = [higher_rates([evening(125), weekend]), overtime_json(300, 150, "Mon")]
+  input = roster_json(lessons, terms)
   stdout = """
     Ana, at 24.00 an hour
       2027-01-11: 56.00 for 140 min
@@ -198,7 +167,7 @@ test "pay splits a block between two weeks, and rounds each day once" {
     `{"name": "Sunday", "percent": 125, "days": ["Sun"]}`,
   ])
   lessons = [entry(15, "09:00", 60), entry(17, "23:10", 30), entry(18, "09:00", 45)]
-  input = roster_json([rates, overtime_json(150, 150, "Mon")], [("Ana", "21.37")], lessons)
+  input = roster_json(lessons, [rates, overtime_json(150, 150, "Mon")], [("Ana", "21.37")])
   stdout = """
     Ana, at 21.37 an hour
       2027-01-15: 44.74 for 120 min
@@ -220,13 +189,13 @@ test "pay splits a block between two weeks, and rounds each day once" {
 
 test "a quote includes the overtime that it pushes onto later days" {
   input = roster_json(
-    [higher_rates([evening]), overtime_json(300, 150, "Mon")],
-    [("Ana", "24"), ("Ben", "21.5"), ("Cleo", "22")],
     [
       entry(11, "09:00", 120, "Ben"),
       entry(15, "09:00", 120, "Ben"),
       entry(15, "09:00", 120, "Cleo"),
     ],
+    [higher_rates([evening(125)]), overtime_json(300, 150, "Mon")],
+    [("Ana", "24"), ("Ben", "21.5"), ("Cleo", "22")],
   )
   stdout = """
     Cleo: 45.83, for 120 more paid min
@@ -241,8 +210,6 @@ test "a quote includes the overtime that it pushes onto later days" {
 test "payroll prints a column for each rate, and a row for each instructor" {
   lee = `Lee, "Ben"`
   input = roster_json(
-    [higher_rates([evening, weekend, holiday]), overtime_json(300, 175, "Sat")],
-    [("Ana", "24"), (lee, "21.5"), ("Cleo", "22")],
     [
       entry(11, "09:00", 120),
       entry(12, "09:00", 120),
@@ -253,6 +220,8 @@ test "payroll prints a column for each rate, and a row for each instructor" {
       entry(16, "23:10", 30, lee),
       entry(14, "09:00", 45, "Cleo", notice: 2880),
     ],
+    [higher_rates([evening(125), weekend, holiday]), overtime_json(300, 175, "Sat")],
+    [("Ana", "24"), (lee, "21.5"), ("Cleo", "22")],
   )
   stdout = """
     instructor,ordinary min,evening min,weekend min,holiday min,overtime min,wages,premiums,total
@@ -293,9 +262,6 @@ test "payroll fails as pay does for a bad or unreadable roster" {
   expect swimpay("payroll x {dates}") == refusal(2, `"x": no such file or folder`)
 }
 
-const new_year = `{"name": "holiday", "hourly_rate": 34, "dates": ["2027-01-01"]}`
-const late = `{"name": "evening", "percent": 150, "from": "19:00", "until": "07:00"}`
-
 test "pay gives everyone the same flat rate, for every kind of paid minute" {
   lessons = [
     entry(1, "09:00", 30),
@@ -303,7 +269,7 @@ test "pay gives everyone the same flat rate, for every kind of paid minute" {
     entry(1, "09:00", 30, "Ben"),
     entry(2, "09:00", 30, "Ben"),
   ]
-  input = roster_json([higher_rates([new_year])], [("Ana", "24"), ("Ben", "21.5")], lessons)
+  input = roster_json(lessons, [higher_rates([flat_holiday])], [("Ana", "24"), ("Ben", "21.5")])
   stdout = """
     Ana, at 24.00 an hour
       2027-01-01: 136.00 for 240 min + 12.50 for 1 long break = 148.50
@@ -329,7 +295,11 @@ test "pay gives everyone the same flat rate, for every kind of paid minute" {
 
 test "pay gives each instructor whichever rate pays them most" {
   lessons = [entry(1, "18:30", 60), entry(1, "18:30", 60, "Ben")]
-  input = roster_json([higher_rates([new_year, late])], [("Ana", "24"), ("Ben", "21.5")], lessons)
+  input = roster_json(
+    lessons,
+    [higher_rates([flat_holiday, evening(150)])],
+    [("Ana", "24"), ("Ben", "21.5")],
+  )
   stdout = """
     Ana, at 24.00 an hour
       2027-01-01: 70.67 for 120 min
@@ -350,8 +320,8 @@ test "pay gives each instructor whichever rate pays them most" {
 }
 
 test "pay prefers a flat rate that's ahead by half a cent" {
-  rates = higher_rates([evening, new_year.replace("34", "26.88")])
-  input = roster_json([rates], [("Ben", "21.5")], [entry(1, "23:00", 30, "Ben")])
+  rates = higher_rates([evening(125), flat_holiday.replace("34", "26.88")])
+  input = roster_json([entry(1, "23:00", 30, "Ben")], [rates], [("Ben", "21.5")])
   stdout = """
     Ben, at 21.50 an hour
       2027-01-01: 53.76 for 120 min
@@ -367,7 +337,7 @@ test "pay prefers a flat rate that's ahead by half a cent" {
 
 test "pay keeps an instructor's own rate where a flat rate is lower" {
   lessons = [entry(1, "09:00", 30), entry(1, "09:00", 30, "Ben")]
-  input = roster_json([higher_rates([new_year])], [("Ana", "40"), ("Ben", "34")], lessons)
+  input = roster_json(lessons, [higher_rates([flat_holiday])], [("Ana", "40"), ("Ben", "34")])
   stdout = """
     Ana, at 40.00 an hour
       2027-01-01: 80.00 for 120 min
@@ -389,12 +359,12 @@ test "pay keeps an instructor's own rate where a flat rate is lower" {
 test "payroll has a column for a flat rate, which ties as any other does" {
   flat_weekend = `{"name": "weekend", "hourly_rate": 36, "days": ["Sat", "Sun"]}`
   input = roster_json(
-    [higher_rates([late, flat_weekend]), overtime_json(180, 150, "Mon")],
-    [("Ana", "24"), ("Ben", "21.5"), ("Cleo", "26")],
     ["Ana", "Ben", "Cleo"].flat_map(who => [
       entry(15, "09:00", 60, who),
       entry(16, "17:40", 60, who),
     ]),
+    [higher_rates([evening(150), flat_weekend]), overtime_json(180, 150, "Mon")],
+    [("Ana", "24"), ("Ben", "21.5"), ("Cleo", "26")],
   )
   stdout = """
     instructor,ordinary min,evening min,weekend min,overtime min,wages,premiums,total
@@ -408,9 +378,9 @@ test "payroll has a column for a flat rate, which ties as any other does" {
 
 test "a quote prices a lesson at a flat rate" {
   input = roster_json(
-    [higher_rates([new_year])],
-    [("Ana", "24"), ("Ben", "21.5"), ("Cleo", "22")],
     [entry(1, "09:00", 30, "Cleo")],
+    [higher_rates([flat_holiday])],
+    [("Ana", "24"), ("Ben", "21.5"), ("Cleo", "22")],
   )
   stdout = """
     Cleo: 51.00, for 90 more paid min
@@ -424,15 +394,15 @@ test "a quote prices a lesson at a flat rate" {
 
 test "a rate with both a percent and an hourly rate, or neither, exits with 1" {
   fields = each(`"hourly_rate": 34, "percent": 150,`, "")
-  rates = higher_rates([new_year.replace(`"hourly_rate": 34,`, fields)])
-  input = roster_json([rates], [("Ana", "24"), ("Ben", "21.5")], [])
+  rates = higher_rates([flat_holiday.replace(`"hourly_rate": 34,`, fields)])
+  input = roster_json([], [rates], [("Ana", "24"), ("Ben", "21.5")])
   message = `"agreement.higher_rates[0]": needs either percent or hourly_rate, but not both`
   expect swimpay("pay -", input) == refusal(1, message)
 }
 
 test "payroll keeps names that start like a formula" {
   early = `{"name": "+early", "hourly_rate": 30.25, "from": "05:00", "until": "07:00"}`
-  input = roster_json([higher_rates([early])], [("@Dee", "20")], [entry(11, "06:45", 30, "@Dee")])
+  input = roster_json([entry(11, "06:45", 30, "@Dee")], [higher_rates([early])], [("@Dee", "20")])
   stdout = """
     instructor,ordinary min,+early min,wages,premiums,total
     @Dee,95,25,44.27,0.00,44.27
@@ -454,7 +424,7 @@ fn expect_refused(input: Text, message: Str) {
 // Returns a roster in which Ana is paid for two hours on Monday the 11th, and on Sunday the 17th.
 fn monday_and_sunday(rates: [Str]) -> Text {
   lessons = [entry(11, "09:00", 100), entry(17, "09:00", 100)]
-  roster_json([higher_rates(rates)], [("Ana", "24")], lessons)
+  roster_json(lessons, [higher_rates(rates)])
 }
 
 test "a rate with both days and dates is refused, even if they coincide" {
@@ -475,9 +445,7 @@ test "Sundays and holidays are both paid when they're written as two rates" {
   expect_total_pay(input, "192.00")
 }
 
-fn afternoon_and(start: Str) -> Text {
-  roster_json([higher_rates([])], [("Ana", "24")], [entry(11, "15:30", 60), entry(11, start, 30)])
-}
+fn afternoon_and(start: Str) -> Text { roster_json([entry(11, "15:30", 60), entry(11, start, 30)]) }
 
 test "a lesson at 4:30 is refused, and one at 04:30 is in the morning" {
   expect_refused(afternoon_and("4:30"), "\"lessons[1].start\": {bad_time}")
@@ -488,7 +456,7 @@ test "a lesson at 4:30 is refused, and one at 04:30 is in the morning" {
 test "a rate's hour with one digit is refused" {
   (field, hours) = each(("from", "19:00"), ("until", "07:00"))
   expect_refused(
-    monday_and_sunday([evening.replace(hours, "4:30")]),
+    monday_and_sunday([evening(125).replace(hours, "4:30")]),
     "\"agreement.higher_rates[0].{field}\": {bad_time}",
   )
 }
@@ -501,7 +469,7 @@ test "a quote for 4:30 exits with 2" {
 // The day before's lesson at the School ends in the same minute as the first one on the 12th.
 fn past_midnight(last: Text, notice: Int?) -> Text {
   lessons = [entry(11, "23:30", 60, pool: "School", notice: notice), entry(12, "00:00", 30), last]
-  roster_json([higher_rates([])], [("Ana", "24")], lessons)
+  roster_json(lessons)
 }
 
 test "no trip is paid from the day before's lesson" {
@@ -551,7 +519,7 @@ test "of lessons that end together, the trip is from the one with the next one's
   ]
   annex_trips = `{"from": "Annex", "to": "Lido", "minutes": 45}, `
     + `{"from": "Annex", "to": "School", "minutes": 10}, `
-  input = roster_json([higher_rates([])], [("Ana", "24")], lessons)
+  input = roster_json(lessons)
     .replace(`"pools": [`, `"pools": ["Annex", `)
     .replace(`"travel": [`, `"travel": [` + annex_trips)
   stdout = """
@@ -571,14 +539,14 @@ test "of lessons that end together, the trip is from the one with the next one's
 
 test "a rate whose days or dates are null is refused" {
   field = each("days", "dates")
-  rate = new_year.replace(`"dates": ["2027-01-01"]`, "\"{field}\": null")
+  rate = flat_holiday.replace(`"dates": ["2027-01-01"]`, "\"{field}\": null")
   expect_refused(monday_and_sunday([rate]), "\"agreement.higher_rates[0]\": {field} can't be null")
 }
 
 // Both have a lesson from 09:00 to 10:40, at different pools.
 fn two_lessons_at_once(instructors: [(Str, Str)], second: Str) -> Text {
   lessons = [entry(11, "09:00", 100), entry(11, "09:00", 100, second, "School")]
-  roster_json([higher_rates([])], instructors, lessons)
+  roster_json(lessons, instructors: instructors)
 }
 
 test "one instructor can't be listed again with a space after her name" {

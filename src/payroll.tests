@@ -1,40 +1,33 @@
 import ./agreement { Agreement, Overtime, Price }
 import ./lessons { Lesson }
-import ./roster { Entry, Input, Instructor }
-import ./samples { Draft, RatesDraft, date, lesson, terms }
+import ./roster { Instructor }
+import ./samples { Draft, RatesDraft, date, lesson, roster_of, terms }
 
 fn period(from: Int, to: Int) -> Period { Period { from: date(from), to: date(to) } }
 
 // Ana teaches all the lessons, and Zoe, who is listed first, teaches none.
-fn roster_of(lessons: [Lesson], agreement: Agreement, hourly_rate: Price = 24) -> Roster {
-  Roster(Input {
-    agreement,
-    pools: ["Lido"],
-    instructors: [Instructor { name: "Zoe", hourly_rate }, Instructor { name: "Ana", hourly_rate }],
-    lessons: lessons.map(each_lesson => {
-      Lesson { date, start, minutes, .. } = each_lesson
-      Entry { instructor: "Ana", date, start, minutes, pool: "Lido", canceled: none }
-    }),
-  })
+fn zoe_and_ana(lessons: [Lesson], agreement: Agreement, hourly_rate: Price = 24) -> Roster {
+  instructors = ["Zoe", "Ana"].map(name => Instructor { name, hourly_rate })
+  roster_of(instructors, lessons.map(taught => ("Ana", taught)), agreement)
 }
 
 test "a period has the days at both its ends, and everyone gets a row" {
   lessons = [11, 12, 13, 14].flat_map(day => [lesson("07:00", day: day), lesson("16:00", day: day)])
-  expect payroll_for(roster_of(lessons, terms()), period(12, 13)) == [
+  expect payroll_for(zoe_and_ana(lessons, terms()), period(12, 13)) == [
     Row { instructor: "Zoe", minutes_by_rate: [0], wages: 0, premiums: 0 },
     Row { instructor: "Ana", minutes_by_rate: [480], wages: 192, premiums: 25 },
   ]
 }
 
 test "a block past midnight is all in the period that has its day" {
-  week = roster_of([lesson("23:30")], terms())
+  week = zoe_and_ana([lesson("23:30")], terms())
   expect payroll_for(week, period(11, 11))[1].minutes_by_rate == [120]
   expect payroll_for(week, period(12, 12))[1].minutes_by_rate == [0]
 }
 
 test "minutes before the period count toward its overtime" {
   overtime = Overtime { after_minutes: 150, percent: 150, week_starts: :mon }
-  week = roster_of([lesson("07:00"), lesson("07:00", day: 12)], Agreement { ..terms(), overtime })
+  week = zoe_and_ana([lesson("07:00"), lesson("07:00", day: 12)], Agreement { ..terms(), overtime })
   expect payroll_for(week, period(12, 12))[1]
     == Row { instructor: "Ana", minutes_by_rate: [30, 90], wages: 66, premiums: 0 }
 }
@@ -46,7 +39,7 @@ test "two periods add up to the statement, to the cent" (
 ) {
   var agreement = rates.terms(hourly_rate)
   for index, edit rate in agreement.higher_rates { rate.name = "rate {index}" }
-  week = roster_of(drafts.map(draft => draft.lesson()), agreement, hourly_rate)
+  week = zoe_and_ana(drafts.map(draft => draft.lesson()), agreement, hourly_rate)
   statement = week.statements()[1]
   cut = each(10, 11, 12)
   rows = [period(1, cut), period(cut + 1, 31)].map(part => payroll_for(week, part)[1])

@@ -1,5 +1,6 @@
-import ./roster { Entry, Input, Instructor }
-import ./samples { Draft, date, example_json, lesson, minutes_in_water, taught, terms, town }
+import ./roster { Instructor }
+import ./sample_json { example_json }
+import ./samples { Draft, date, lesson, minutes_in_water, roster_of, taught, terms, town }
 
 fn quote_for(lessons: [Lesson], extra: Lesson) -> Quote {
   instructor = Instructor { name: "Ana", hourly_rate: 24 }
@@ -80,14 +81,12 @@ test "each group is in order of cost, and not of minutes or of the roster" {
   instructors = [("Ana", 30), ("Flo", 20), ("Cleo", 90), ("Dee", 10), ("Ben", 20), ("Eve", 15)].map(
     ((name, rate)) => Instructor { name, hourly_rate: Money.units(rate * 100) }
   )
-  lessons = [("Ana", "07:00", 120), ("Dee", "07:00", 110), ("Cleo", "06:45", 120)].map(
-    ((instructor, from, length)) => {
-      Lesson { date, start, minutes, pool } = lesson(from, length)
-      Entry { instructor, date, start, minutes, pool, canceled: none }
-    }
-  )
-  week = Roster(Input { agreement: terms(), pools: ["Lido"], instructors, lessons })
-  quotes = quote_extra(week, lesson("09:00"))
+  lessons = [
+    ("Ana", lesson("07:00", 120)),
+    ("Dee", lesson("07:00", 110)),
+    ("Cleo", lesson("06:45", 120)),
+  ]
+  quotes = quote_extra(roster_of(instructors, lessons), lesson("09:00"))
   expect quotes.map(offer => "{offer.instructor} {offer.cost} {offer.paid_minutes}") == [
     "Eve 30.00 120",
     "Flo 40.00 120",

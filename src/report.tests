@@ -3,7 +3,8 @@ import ./agreement { HigherRate, WaterLimits }
 import ./blocks { paid_blocks }
 import ./payroll { Period, payroll_for }
 import ./roster { Instructor, Roster, Schedule }
-import ./samples { canceled, date, example_json, flat, lesson, rate, taught, terms, town }
+import ./sample_json { example_json }
+import ./samples { canceled, date, flat, lesson, rate, taught, terms, town }
 
 test "a block names its pools, and marks a time on another date" {
   lessons = [lesson("00:05"), lesson("23:00"), lesson("23:50", pool: "School")]

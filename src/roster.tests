@@ -1,5 +1,6 @@
 import ./report
-import ./samples { canceled, example_json, lesson, overtime_json }
+import ./sample_json { example_json, example_with, overtime_json }
+import ./samples { canceled, lesson }
 
 fn edited(from: Str, to: Str) -> Roster { Roster.from_json(example_json().replace(from, to)) }
 
@@ -51,7 +52,7 @@ test "a damaged roster is paid or refused, and never crashes" (position: u16, ne
   expect report.statements_text(loaded.statements(), loaded.agreement).contains("Total pay")
 }
 
-fn with_terms(terms: Str) -> Roster { edited(`"water":`, terms + `, "water":`) }
+fn with_terms(terms: Str) -> Roster { Roster.from_json(example_with([terms])) }
 
 // Returns what the supervisor is told.
 fn refusal_of(terms: Str) -> Text {
@@ -146,7 +147,8 @@ test "a null counts as left out, in a rate's amounts and hours" {
   expect with_terms("{start}, {left_out}}]").agreement == with_terms("{start}}]").agreement
 }
 
-test "a null is refused for the list of higher rates" {
+test "the list of higher rates may be empty, but not null" {
+  expect with_terms(`"higher_rates": []`).agreement == Roster.from_json(example_json()).agreement
   expect refusal_of(`"higher_rates": null`) == `"agreement.higher_rates": is null`
 }
 

@@ -7,6 +7,7 @@ import ./bookings { Booking }
 import ./clock { ClockTime, Instant, Weekday }
 import ./lessons { Lesson }
 import ./pools { Pools, Trip }
+import ./roster { Entry, Input, Instructor, Roster }
 
 pub fn date(day: Int) -> time.Date { time.Date.of(2027, 1, day) else panic("not in January") }
 
@@ -56,6 +57,19 @@ pub fn town() -> Pools {
   ) catch _ {
     panic("every trip is listed")
   }
+}
+
+// Returns a roster of lessons that are all taught at the Lido. Each comes with who teaches it.
+pub fn roster_of(
+  instructors: List<Instructor>,
+  lessons: [(Str, Lesson)],
+  agreement: Agreement = terms(),
+) -> Roster {
+  entries = lessons.map(((instructor, Lesson { date, start, minutes, .. })) => {
+    Entry { instructor, date, start, minutes, pool: "Lido", canceled: none }
+  })
+
+  Roster(Input { agreement, pools: ["Lido"], instructors, lessons: entries })
 }
 
 // Generated lessons fall on a coarse grid on two dates, so that ties and exact limits are common.
@@ -151,13 +165,4 @@ pub fn minutes_in_water(lessons: [Lesson]) -> Set<Int> {
   }
 
   minutes
-}
-
-const example_bytes: [u8] = embed "../examples/roster.json"
-
-pub fn example_json() -> Text { example_bytes.utf8() else panic("the example is text") }
-
-pub fn overtime_json(after_minutes: Int, percent: Int, week_starts: Str) -> Text {
-  fields = "\"after_minutes\": {after_minutes}, \"percent\": {percent}"
-  "\"overtime\": \{{fields}, \"week_starts\": \"{week_starts}\"}"
 }
