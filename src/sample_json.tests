@@ -56,3 +56,9 @@ pub fn evening(percent: Int) -> Text {
 pub const weekend = `{"name": "weekend", "percent": 150, "days": ["Sat", "Sun"]}`
 pub const holiday = `{"name": "holiday", "percent": 200, "dates": ["2027-01-26"]}`
 pub const flat_holiday = `{"name": "holiday", "hourly_rate": 34, "dates": ["2027-01-01"]}`
+
+// Returns a roster in which Ana is paid for two hours on Monday the 11th, and on Sunday the 17th.
+pub fn monday_and_sunday(rates: [Str]) -> Text {
+  lessons = [entry(11, "09:00", 100), entry(17, "09:00", 100)]
+  roster_json(lessons, [higher_rates(rates)])
+}

@@ -1,0 +1,115 @@
+// Runs the command on what it has to refuse: first command lines, then rosters, and then rates.
+import server/scenarios
+import ./main { expect_total_pay, refusal, swimpay }
+import ./sample_json {
+  entry, evening, example_json, flat_holiday, higher_rates, monday_and_sunday, roster_json, weekend,
+}
+
+with scenarios
+
+const bad_time =
+  "must be a time from 00:00 to 23:59. The hour needs two digits, on the 24-hour clock"
+
+const roster_commands = [
+  "pay -",
+  "quote - --date 2027-01-11 --start 12:00 --minutes 30 --pool Lido",
+  "payroll - --from 2027-01-01 --to 2027-01-31",
+]
+
+fn expect_refused(input: Text, message: Str) {
+  for command in roster_commands { expect swimpay(command, input) == refusal(1, message) }
+}
+
+fn afternoon_and(start: Str) -> Text { roster_json([entry(11, "15:30", 60), entry(11, start, 30)]) }
+
+// Both have a lesson from 09:00 to 10:40, at different pools.
+fn two_lessons_at_once(instructors: [(Str, Str)], second: Str) -> Text {
+  lessons = [entry(11, "09:00", 100), entry(11, "09:00", 100, second, "School")]
+  roster_json(lessons, instructors: instructors)
+}
+
+test "a quote for 4:30 exits with 2" {
+  expect swimpay("quote roster.json --date 2027-01-11 --start 4:30 --minutes 30 --pool Lido")
+    == refusal(2, "--start {bad_time} (see --help)")
+}
+
+test "payroll exits with 2 for a missing or bad date, or dates out of order" {
+  (dates, message) = each(
+    ("--from 2027-01-12 --to 2027-01-11", "--from is after --to"),
+    ("--from 2027-01-11", "--to"),
+    ("--to 2027-01-11", "--from"),
+    ("--from 2027-01-11 --to 2027-02-30", "--to must be a date"),
+  )
+  refused = swimpay("payroll roster.json {dates}")
+  expect refused.exit_code == 2 and refused.stdout == "" and refused.stderr.contains(message)
+}
+
+test "a bad roster exits with 1, and one that can't be read with 2" {
+  expect swimpay("pay -", example_json().replace("07:30", "7.30"))
+    == refusal(1, "\"lessons[1].start\": {bad_time}")
+  expect swimpay("pay -", example_json().replace(`"name": "Ben"`, `"name": "Bo"`))
+    == refusal(1, `lesson 6: "Ben" isn't one of the instructors`)
+  expect swimpay("pay x") == refusal(2, `"x": no such file or folder`)
+  expect swimpay("pay").exit_code == 2
+}
+
+test "payroll fails as pay does for a bad or unreadable roster" {
+  dates = "--from 2027-01-11 --to 2027-01-11"
+  expect swimpay("payroll - {dates}", example_json().replace(`"name": "Ben"`, `"name": "Bo"`))
+    == refusal(1, `lesson 6: "Ben" isn't one of the instructors`)
+  expect swimpay("payroll x {dates}") == refusal(2, `"x": no such file or folder`)
+}
+
+test "a lesson at 4:30 is refused, and one at 04:30 is in the morning" {
+  expect_refused(afternoon_and("4:30"), "\"lessons[1].start\": {bad_time}")
+  expect_total_pay(afternoon_and("04:30"), "108.50")
+  expect_total_pay(afternoon_and("16:30"), "48.00")
+}
+
+test "one instructor can't be listed again with a space after her name" {
+  expect_refused(
+    two_lessons_at_once([("Ana", "24"), ("Ana ", "24")], "Ana "),
+    `"instructors[1].name": can't start or end with white space`,
+  )
+
+  one_ana = two_lessons_at_once([("Ana", "24")], "Ana")
+  expect_total_pay(one_ana, "48.00")
+  expect swimpay("pay -", one_ana).stdout.contains("at Lido overlaps 09:00-10:40 at School")
+}
+
+test "a roster that lists a rate twice exits with 1" {
+  input = roster_json([], [higher_rates([evening(125), weekend.replace("weekend", "evening")])], [])
+  expect swimpay("pay -", input) == refusal(1, `the rate "evening" is listed twice`)
+}
+
+test "a rate with both a percent and an hourly rate, or neither, exits with 1" {
+  fields = each(`"hourly_rate": 34, "percent": 150,`, "")
+  rates = higher_rates([flat_holiday.replace(`"hourly_rate": 34,`, fields)])
+  input = roster_json([], [rates], [("Ana", "24"), ("Ben", "21.5")])
+  message = `"agreement.higher_rates[0]": needs either percent or hourly_rate, but not both`
+  expect swimpay("pay -", input) == refusal(1, message)
+}
+
+test "a rate with both days and dates is refused, even if they coincide" {
+  date = each("2027-01-11", "2027-01-17")
+  rate = `{"name": "Sundays and holidays", "percent": 200, "days": ["Sun"], "dates": ["DATE"]}`
+  expect_refused(
+    monday_and_sunday([rate.replace("DATE", date)]),
+    `"agreement.higher_rates[0]": can't have both days and dates. `
+      + "Write two rates, or list only the dates",
+  )
+}
+
+test "a rate whose days or dates are null is refused" {
+  field = each("days", "dates")
+  rate = flat_holiday.replace(`"dates": ["2027-01-01"]`, "\"{field}\": null")
+  expect_refused(monday_and_sunday([rate]), "\"agreement.higher_rates[0]\": {field} can't be null")
+}
+
+test "a rate's hour with one digit is refused" {
+  (field, hours) = each(("from", "19:00"), ("until", "07:00"))
+  expect_refused(
+    monday_and_sunday([evening(125).replace(hours, "4:30")]),
+    "\"agreement.higher_rates[0].{field}\": {bad_time}",
+  )
+}
