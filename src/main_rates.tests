@@ -3,7 +3,7 @@ import server/scenarios
 import ./main { expect_total_pay, success, swimpay }
 import ./sample_json {
   entry, evening, flat_holiday, higher_rates, holiday, monday_and_sunday, overtime_json,
-  roster_json, weekend,
+  roster_json, staff, weekend,
 }
 
 with scenarios
@@ -200,6 +200,25 @@ test "pay keeps an instructor's own rate where a flat rate is lower" {
   expect swimpay("pay -", input) == success(stdout)
 }
 
+test "pay reads a null as left out, in a rate's amount and hours, overtime and a lesson" {
+  mondays = `{"name": "Mondays", "hourly_rate": 30, "days": ["Mon"], `
+    + `"percent": null, "from": null, "until": null}`
+  input = roster_json([entry(11, "07:00", 30)], [higher_rates([mondays]), `"overtime": null`])
+    .replace(`"max_per_day": 1`, `"max_per_day": null`)
+    .replace(`"pool": "Lido"`, `"pool": "Lido", "canceled": null`)
+  stdout = """
+    Ana, at 24.00 an hour
+      2027-01-11: 60.00 for 120 min
+        06:50-08:50 at Lido: lessons 30, changing 20, top-up 70
+        Rates: Mondays 120 at 30.00 an hour
+      Pay: 60.00
+
+    Total pay: 60.00
+
+    """
+  expect swimpay("pay -", input) == success(stdout)
+}
+
 test "a quote includes the overtime that it pushes onto later days" {
   input = roster_json(
     [
@@ -208,7 +227,7 @@ test "a quote includes the overtime that it pushes onto later days" {
       entry(15, "09:00", 120, "Cleo"),
     ],
     [higher_rates([evening(125)]), overtime_json(300, 150, "Mon")],
-    [("Ana", "24"), ("Ben", "21.5"), ("Cleo", "22")],
+    staff,
   )
   stdout = """
     Cleo: 45.83, for 120 more paid min
@@ -221,11 +240,7 @@ test "a quote includes the overtime that it pushes onto later days" {
 }
 
 test "a quote prices a lesson at a flat rate" {
-  input = roster_json(
-    [entry(1, "09:00", 30, "Cleo")],
-    [higher_rates([flat_holiday])],
-    [("Ana", "24"), ("Ben", "21.5"), ("Cleo", "22")],
-  )
+  input = roster_json([entry(1, "09:00", 30, "Cleo")], [higher_rates([flat_holiday])], staff)
   stdout = """
     Cleo: 51.00, for 90 more paid min
     Ana: 68.00, for 120 more paid min
@@ -280,4 +295,20 @@ test "payroll has a column for a flat rate, which ties as any other does" {
 
     """
   expect swimpay("payroll - --from 2027-01-11 --to 2027-01-17", input) == success(stdout)
+}
+
+test "payroll counts each minute under one rate, for an own rate above a flat one, at it or 0.00" {
+  input = roster_json(
+    [entry(1, "09:00", 30), entry(1, "09:00", 30, "Ben"), entry(2, "18:30", 30, "Cleo")],
+    [higher_rates([flat_holiday, evening(125), weekend])],
+    [("Ana", "40"), ("Ben", "34"), ("Cleo", "0")],
+  )
+  stdout = """
+    instructor,ordinary min,holiday min,evening min,weekend min,wages,premiums,total
+    Ana,120,0,0,0,80.00,0.00,80.00
+    Ben,0,120,0,0,68.00,0.00,68.00
+    Cleo,0,0,0,120,0.00,0.00,0.00
+
+    """
+  expect swimpay("payroll - --from 2027-01-01 --to 2027-01-02", input) == success(stdout)
 }

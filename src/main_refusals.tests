@@ -60,6 +60,12 @@ test "payroll fails as pay does for a bad or unreadable roster" {
   expect swimpay("payroll x {dates}") == refusal(2, `"x": no such file or folder`)
 }
 
+test "a null is refused for the travel times or the higher rates" {
+  trips = `[{"from": "Lido", "to": "School", "minutes": 20}]`
+  expect_refused(example_json().replace(trips, "null"), `"travel": is null`)
+  expect_refused(roster_json([], [`"higher_rates": null`]), `"agreement.higher_rates": is null`)
+}
+
 test "a lesson at 4:30 is refused, and one at 04:30 is in the morning" {
   expect_refused(afternoon_and("4:30"), "\"lessons[1].start\": {bad_time}")
   expect_total_pay(afternoon_and("04:30"), "108.50")

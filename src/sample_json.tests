@@ -62,3 +62,6 @@ pub fn monday_and_sunday(rates: [Str]) -> Text {
   lessons = [entry(11, "09:00", 100), entry(17, "09:00", 100)]
   roster_json(lessons, [higher_rates(rates)])
 }
+
+// The example's instructors.
+pub const staff = [("Ana", "24"), ("Ben", "21.5"), ("Cleo", "22")]
