@@ -4,6 +4,8 @@ import time
 import ./clock { ClockTime, Minutes, Weekday }
 import ./lessons { Length, Name }
 
+part rate_json
+
 pub type Money = Decimal(2)
 
 // An hourly rate or a premium. The limit keeps the totals from overflowing.
@@ -48,26 +50,21 @@ pub type RateName = Name
 pub type Weekdays = List<Weekday> where not it.is_empty(), "can't be empty"
 pub type Dates = List<time.Date> where not it.is_empty(), "can't be empty"
 
-// Covers each minute that meets all the conditions that are given.
+// Covers each minute that's on one of its days, and within its hours if it has any.
 pub data HigherRate {
   name: RateName,
-  percent: Percent? = none,
-  // A flat amount, which is paid in place of the instructor's own rate.
-  hourly_rate: Price? = none,
-  // These two are doubly optional to tell a null, which is refused, from a field that's left out.
-  days: Weekdays?? = none,
-  dates: Dates?? = none,
-  from: ClockTime? = none,
-  until: ClockTime? = none,  // If this is earlier than `from`, the hours wrap round midnight.
+  amount: Amount,
+  days: Days = :every_day,
+  hours: Hours? = none,
 }
-  where (percent is none) != (hourly_rate is none),
-    "needs either percent or hourly_rate, but not both",
-    days is not some(none), "days can't be null",
-    dates is not some(none), "dates can't be null",
-    days is none or dates is none,
-    "can't have both days and dates. Write two rates, or list only the dates",
-    (from is none) == (until is none), "needs both from and until, or neither",
-    from is none or from != until, "from and until can't be the same time"
+
+// A share of the instructor's own rate, or an amount an hour that's paid to everyone in its place.
+pub type Amount = percent(Percent) | flat(Price)
+
+pub type Days = every_day | weekdays(Weekdays) | dates(Dates)
+
+// If `until` is earlier than `from`, the hours wrap round midnight.
+pub data Hours { from: ClockTime, until: ClockTime } where from != until
 
 // Covers the paid minutes of a week after the first `after_minutes`.
 pub data Overtime {

@@ -1,7 +1,7 @@
 // Checks the blocks and their pay against a slow model, which labels every minute on a paper time
 // sheet.
 import time
-import ./agreement { Agreement, Changing, HigherRate, Price }
+import ./agreement { Agreement, Changing, HigherRate, Hours, Price }
 import ./blocks { Tally }
 import ./lessons { Lesson }
 import ./samples { Draft, Place, RatesDraft, Tens, taught, terms, town }
@@ -129,12 +129,12 @@ fn date_of(minute: Int) -> time.Date { samples.date(10 + minute / 1440) }
 
 fn meets(rate: HigherRate, minute: Int) -> Bool {
   date = date_of(minute)
-  if rate.days is some(some(days)) and not days.any(day => Int(day) + 1 == date.weekday()) {
+  if rate.days is :weekdays(days) and not days.any(day => Int(day) + 1 == date.weekday()) {
     return false
   }
 
-  if rate.dates is some(some(dates)) and not dates.has(date) { return false }
-  (some(from), some(until)) = (rate.from, rate.until) else return true
+  if rate.days is :dates(dates) and not dates.has(date) { return false }
+  Hours { from, until } = rate.hours else return true
 
   // Going forward round the clock from `from`, the minute comes before `until` does.
   (minute - from.since_midnight).floor_mod(1440)
@@ -167,8 +167,8 @@ fn price_sheet(sheet: [Label], agreement: Agreement, own: Price) -> List<Offer?>
     var offers = List<Offer>()
     for index, rate in agreement.higher_rates {
       if not meets(rate, minute) { continue }
-      if rate.percent is some(percent) { offers.push(share(index + 1, percent, own)) }
-      if rate.hourly_rate is some(amount) and amount >= own {
+      if rate.amount is :percent(percent) { offers.push(share(index + 1, percent, own)) }
+      if rate.amount is :flat(amount) and amount >= own {
         offers.push(Offer { column: index + 1, percent: none, hourly: amount.units * 100 })
       }
     }

@@ -1,7 +1,7 @@
 // Says which rate a minute is owed, straight from the rules and a minute at a time. Only claims use
 // this, and it mustn't call the code that they check.
 import time
-import ./agreement { HigherRate, Overtime, Price }
+import ./agreement { HigherRate, Hours, Overtime, Price }
 import ./blocks { Block, is_paid }
 import ./clock { ClockTime, Weekday }
 import ./rates { Rate }
@@ -10,7 +10,7 @@ import ./rates { Rate }
 pub spec fn weekday_number(minute: Int) -> Int { (minute.floor_div(1440) + 3).floor_mod(7) }
 
 spec fn is_in_hours(rate: HigherRate, since_midnight: Int) -> Bool {
-  (some(from), some(until)) = (rate.from, rate.until) else return true
+  Hours { from, until } = rate.hours else return true
   if until.since_midnight < from.since_midnight {
     not (until.since_midnight <= since_midnight < from.since_midnight)
   } else {
@@ -19,16 +19,16 @@ spec fn is_in_hours(rate: HigherRate, since_midnight: Int) -> Bool {
 }
 
 pub spec fn meets(rate: HigherRate, minute: Int) -> Bool {
-  (rate.days is not some(some(days)) or any day in days { Int(day) == weekday_number(minute) })
-    and (rate.dates is not some(some(dates))
+  (rate.days is not :weekdays(days) or any day in days { Int(day) == weekday_number(minute) })
+    and (rate.days is not :dates(dates)
       or any date in dates { date.day_number() == minute.floor_div(1440) })
     and is_in_hours(rate, minute.floor_mod(1440))
 }
 
 pub proof fn a_rate_goes_by_the_calendar(rate: HigherRate, date: time.Date, at: ClockTime) {
   claim meets(rate, clock.instant(date, at))
-    == ((rate.days is not some(some(days)) or any day in days { Int(day) + 1 == date.weekday() })
-      and (rate.dates is not some(some(dates)) or dates.has(date))
+    == ((rate.days is not :weekdays(days) or any day in days { Int(day) + 1 == date.weekday() })
+      and (rate.days is not :dates(dates) or dates.has(date))
       and is_in_hours(rate, at.since_midnight))
 }
 
@@ -36,13 +36,11 @@ pub proof fn a_rate_goes_by_the_calendar(rate: HigherRate, date: time.Date, at: 
 pub proof fn a_rate_covers_all_that_it_lists(rate: HigherRate, date: time.Date, at: ClockTime) {
   require is_in_hours(rate, at.since_midnight)
 
-  claim if rate.days is some(some(days)) and any day in days { Int(day) + 1 == date.weekday() } {
+  claim if rate.days is :weekdays(days) and any day in days { Int(day) + 1 == date.weekday() } {
     meets(rate, clock.instant(date, at))
   }
 
-  claim if rate.dates is some(some(dates)) and dates.has(date) {
-    meets(rate, clock.instant(date, at))
-  }
+  claim if rate.days is :dates(dates) and dates.has(date) { meets(rate, clock.instant(date, at)) }
 }
 
 pub spec fn week_began(minute: Int, first_day: Weekday) -> Int {
@@ -69,7 +67,7 @@ pub spec fn applies(rate: Rate, paid: [Block], minute: Int) -> Bool {
 }
 
 pub spec fn flat_amount_of(rate: Rate) -> Price? {
-  if rate is :higher(higher) { higher.hourly_rate } else { none }
+  if rate is :higher(higher) and higher.amount is :flat(amount) { amount } else { none }
 }
 
 pub spec fn is_flat(rate: Rate) -> Bool { flat_amount_of(rate) is not none }
@@ -78,7 +76,7 @@ pub spec fn is_flat(rate: Rate) -> Bool { flat_amount_of(rate) is not none }
 pub spec fn percent_of(rate: Rate) -> Int {
   match rate {
     :ordinary => 100
-    :higher(higher) => higher.percent else 0
+    :higher(higher) => if higher.amount is :percent(percent) { percent } else { 0 }
     :overtime(overtime) => overtime.percent
   }
 }

@@ -63,7 +63,7 @@ test "a flat rate pays the same whoever works it, but never less than their own 
 
 test "wages at a flat rate and a percentage are rounded together" {
   // A minute at 30.33 comes to 0.5055, and 119 minutes at 125% of 10.01 to 24.8165.
-  first_minute = HigherRate { ..hours("07:00", "07:01"), percent: none, hourly_rate: 30.33 }
+  first_minute = HigherRate { ..hours("07:00", "07:01"), amount: :flat(30.33) }
 
   agreement = Agreement { ..terms(), higher_rates: [rate(125), first_minute] }
   expect paid_days(taught([lesson("07:00")]), 10.01, agreement, town())[0].wages == 25.32
@@ -86,7 +86,7 @@ test "a higher rate raises every kind of paid minute, but not the premium" {
 
 test "a minute on another date has that date's rate, and is paid on its block's day" {
   var agreement = Agreement { ..terms(changing: 10), higher_rates: [rate(200)] }
-  agreement.higher_rates[0].days = [:sun]
+  agreement.higher_rates[0].days = :weekdays([:sun])
   days = days_of([lesson("23:40", day: 16), lesson("00:05", day: 25)], agreement)
   expect days.map(day => "{day.date} {day.minutes_by_rate} {day.wages}")
     == ["2027-01-16 [30, 90] 84.00", "2027-01-25 [115, 5] 50.00"]

@@ -457,7 +457,7 @@ pub proof fn a_flat_rate_pays_just_its_amount(
   amount: Price,
 ) {
   require 0 <= listed < agreement.higher_rates.size,
-    agreement.higher_rates[listed].hourly_rate == amount
+    agreement.higher_rates[listed].amount == :flat(amount)
 
   spec own = schedule.instructor.hourly_rate
 
@@ -494,7 +494,7 @@ pub proof fn without_flat_rates_the_percentages_decide(
   paid: [Block],
   minute: Instant,
 ) {
-  require every rate in agreement.higher_rates { rate.hourly_rate is none }
+  require every rate in agreement.higher_rates { rate.amount is :percent(_) }
 
   claim if rates_of(agreement) returns rates {
     every i in 0..rates.size {

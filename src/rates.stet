@@ -1,5 +1,5 @@
 // Finds the rate at which each paid minute is paid.
-import ./agreement { Agreement, HigherRate, Overtime, Price }
+import ./agreement { Agreement, Amount, Days, HigherRate, Overtime, Price }
 import ./blocks { Block, are_in_order, is_paid }
 import ./clock { Instant, minutes_per_day, minutes_per_week }
 import ./owed_rates {
@@ -19,17 +19,11 @@ pub fn Rate.name(self) -> Str {
   }
 }
 
-// A share of the instructor's own rate, or an amount an hour that's the same for everyone.
-pub type Amount = percent(Int) | flat(Price)
-
-pub fn Rate.amount(self) -> Amount {
+// The ordinary rate has none, since it pays the instructor's own rate as it is.
+pub fn Rate.amount(self) -> Amount? {
   match self {
-    :ordinary => :percent(100)
-    :higher(higher) => if higher.percent is some(percent) {
-      :percent(percent)
-    } else {
-      :flat(higher.hourly_rate else panic("a higher rate has a percent or an hourly rate"))
-    }
+    :ordinary => none
+    :higher(higher) => higher.amount
     :overtime(overtime) => :percent(overtime.percent)
   }
 }
@@ -39,8 +33,9 @@ pub fn Rate.hourly_pay(self, own: Price) -> Int {
   claim result == hourly_pay_of(self, own)
 
   match @amount() {
-    :percent(percent) => own.units * percent
-    :flat(amount) => amount.units * 100
+    none => own.units * 100
+    some(:percent(percent)) => own.units * percent
+    some(:flat(amount)) => amount.units * 100
   }
 }
 
@@ -131,7 +126,8 @@ fn highest_rate(
     coverage = rates[index].coverage(paid, at)
     until = min(until, coverage.until)
     if not coverage.is_covered { continue }
-    match rates[index].amount() {
+    amount = rates[index].amount() else continue
+    match amount {
       :percent(offered) => if offered > percent {
         best_percentage = index
         percent = offered
@@ -183,21 +179,23 @@ fn higher_coverage(rate: HigherRate, at: Instant) -> Coverage {
   claim every minute in at..result.until { meets(rate, minute) == result.is_covered }
 
   now = clock.time_at(at).since_midnight
-  from = rate.from?.since_midnight else 0
-  until = rate.until?.since_midnight else minutes_per_day
+  from = rate.hours?.from.since_midnight else 0
+  until = rate.hours?.until.since_midnight else minutes_per_day
   is_in_hours = if from < until { from <= now < until } else { now >= from or now < until }
   next_change = min(
     if now < from { from } else { minutes_per_day },
     if now < until { until } else { minutes_per_day },
   )
 
-  Coverage { is_covered: is_in_hours and covers_day(rate, at), until: at - now + next_change }
+  Coverage { is_covered: is_in_hours and has_day(rate.days, at), until: at - now + next_change }
 }
 
-fn covers_day(rate: HigherRate, at: Instant) -> Bool {
-  (rate.days is not some(some(days)) or days.has(clock.weekday_at(at)))
-    and (rate.dates is not some(some(dates))
-      or (clock.date_at(at) is some(date) and dates.has(date)))
+fn has_day(days: Days, at: Instant) -> Bool {
+  match days {
+    :every_day => true
+    :weekdays(weekdays) => weekdays.has(clock.weekday_at(at))
+    :dates(dates) => clock.date_at(at) is some(date) and dates.has(date)
+  }
 }
 
 fn overtime_coverage(overtime: Overtime, paid: [Block], at: Instant) -> Coverage {

@@ -32,11 +32,15 @@ test "hours wrap round midnight" {
 }
 
 test "a minute has to meet every condition, by its own date" {
-  friday_night = HigherRate { ..hours("19:00", "07:00"), days: [:fri] }
+  friday_night = HigherRate { ..hours("19:00", "07:00"), days: :weekdays([:fri]) }
   expect split([friday_night], [lesson("23:00", 90, day: 15)]) == [30, 60]
   expect split([friday_night], [lesson("23:00", 90, day: 14)]) == [60, 30]
 
-  two_nights = HigherRate { ..hours("19:00", "07:00"), dates: [date(14), date(22), date(22)] }
+  two_nights = HigherRate {
+    ..hours("19:00", "07:00"),
+    days: :dates([date(14), date(22), date(22)]),
+  }
+
   evenings = [14, 15, 22].map(day => lesson("18:50", day: day))
   expect split([two_nights], evenings) == [50, 40]
 }

@@ -2,7 +2,7 @@
 import csv
 import printf
 import time
-import ./agreement { Agreement, Money }
+import ./agreement { Agreement, Amount, Money }
 import ./blocks { Block }
 import ./bookings { Booking }
 import ./clock { Instant }
@@ -10,7 +10,7 @@ import ./lessons { Lesson }
 import ./pay { Day }
 import ./payroll { Row }
 import ./quotes { Quote }
-import ./rates { Amount, Rate, rates_of }
+import ./rates { Rate, rates_of }
 import ./roster { Statement }
 import ./warnings { Warning }
 
@@ -131,8 +131,8 @@ fn rates_text(day: Day, rates: [Rate]) -> Text {
   for index, rate in rates {
     minutes = day.minutes_by_rate[index]
     if minutes == 0 { continue }
-    amount = if rate is :ordinary { "" } else { " at {amount_text(rate.amount())}" }
-    parts.push("{rate.name()} {minutes}{amount}")
+    paid_at = if rate.amount() is some(amount) { " at {amount_text(amount)}" } else { "" }
+    parts.push("{rate.name()} {minutes}{paid_at}")
   }
 
   parts.join(", ")

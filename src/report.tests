@@ -53,7 +53,7 @@ test "direction marks and line separators in a name are replaced, as control cha
 }
 
 test "a rate's name adds no line to a statement" {
-  forged = HigherRate { name: "late\n  Pay: 999", percent: 125 }
+  forged = HigherRate { name: "late\n  Pay: 999", amount: :percent(125) }
   agreement = Agreement { ..terms(), higher_rates: [forged] }
   instructor = Instructor { name: "Ana", hourly_rate: 24 }
   statement =
@@ -84,7 +84,7 @@ test "a payroll field is quoted just for a comma or a double quote, and adds no 
     ("a\r\nb", "a\u{fffd}\u{fffd}b", "a\u{fffd}\u{fffd}b min"),
     (" =O'Neil; é", " =O'Neil; é", " =O'Neil; é min"),
   )
-  agreement = Agreement { ..terms(), higher_rates: [HigherRate { name, percent: 125 }] }
+  agreement = Agreement { ..terms(), higher_rates: [HigherRate { name, amount: :percent(125) }] }
   row = Row { instructor: name, minutes_by_rate: [1000, 2], wages: 3000, premiums: 0.40 }
   expect payroll_csv([row], agreement)
     == "instructor,ordinary min,{heading},wages,premiums,total\n{field},1000,2,3000.00,0.40,3000.40\n"
@@ -92,7 +92,7 @@ test "a payroll field is quoted just for a comma or a double quote, and adds no 
 
 test "a name that a spreadsheet may take for a formula stays as it is in the payroll" {
   name = each("=Ana", "+early", "-1", "@Dee")
-  agreement = Agreement { ..terms(), higher_rates: [HigherRate { name, percent: 125 }] }
+  agreement = Agreement { ..terms(), higher_rates: [HigherRate { name, amount: :percent(125) }] }
   row = Row { instructor: name, minutes_by_rate: [60, 0], wages: 24, premiums: 0 }
   expect payroll_csv([row], agreement)
     == "instructor,ordinary min,{name} min,wages,premiums,total\n{name},60,0,24.00,0.00,24.00\n"

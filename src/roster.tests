@@ -69,6 +69,16 @@ test "a higher rate is read with its hours, and either its days or its dates" {
   expect week.statements()[0].days[0].minutes_by_rate == [140, 140]
 }
 
+test "a higher rate is written as it's read" {
+  written = each(
+    `{"name":"all","percent":125}`,
+    `{"name":"nights","hourly_rate":26.88,"days":["Fri","Sat"],"from":"19:00","until":"07:00"}`,
+    `{"name":"holiday","percent":200,"dates":["2027-01-26"]}`,
+  )
+  agreement = with_terms("\"higher_rates\": [{written}]").agreement
+  expect json.encode(agreement).contains("\"higher_rates\":[{written}]")
+}
+
 test "a flat rate has the limits of an instructor's hourly rate" {
   amount = each("0", "26.88", "10000000")
   expect refusal_of(`"higher_rates": [{"name": "late", "hourly_rate": ` + amount + "}]")

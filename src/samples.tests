@@ -1,7 +1,7 @@
 // Short ways for tests to write their values.
 import time
 import ./agreement {
-  Agreement, Changing, HigherRate, Money, Overtime, Price, SplitDay, WaterLimits,
+  Agreement, Changing, HigherRate, Hours, Money, Overtime, Price, SplitDay, WaterLimits,
 }
 import ./bookings { Booking }
 import ./clock { ClockTime, Instant, Weekday }
@@ -36,12 +36,14 @@ pub fn terms(changing: Int = 0) -> Agreement {
   }
 }
 
-pub fn rate(percent: Int) -> HigherRate { HigherRate { name: "special", percent } }
+pub fn rate(percent: Int) -> HigherRate {
+  HigherRate { name: "special", amount: :percent(percent) }
+}
 
-pub fn flat(hourly_rate: Price) -> HigherRate { HigherRate { name: "flat", hourly_rate } }
+pub fn flat(amount: Price) -> HigherRate { HigherRate { name: "flat", amount: :flat(amount) } }
 
 pub fn hours(from: Str, until: Str, percent: Int = 125) -> HigherRate {
-  HigherRate { ..rate(percent), from: clock_time(from), until: clock_time(until) }
+  HigherRate { ..rate(percent), hours: Hours { from: clock_time(from), until: clock_time(until) } }
 }
 
 // The Lido and its Annex are on one site, and the School is across town.
@@ -130,14 +132,14 @@ pub data RateDraft {
 
 pub fn RateDraft.rate(self, own: Price) -> HigherRate {
   var made = if @flat is some(draft) { flat(draft.amount(own)) } else { rate(percent_at(@step)) }
-  if not @is_by_date and not @days.is_empty() { made.days = @days }
+  if not @is_by_date and not @days.is_empty() { made.days = :weekdays(@days) }
   if @is_by_date and not @days_after_tenth.is_empty() {
-    made.dates = @days_after_tenth.map(days => date(10 + days))
+    made.days = :dates(@days_after_tenth.map(days => date(10 + days)))
   }
 
   if @from == @until { return made }
   from = ClockTime { since_midnight: @from * 60 + @nudge }
-  HigherRate { ..made, from, until: ClockTime { since_midnight: @until * 60 } }
+  HigherRate { ..made, hours: Hours { from, until: ClockTime { since_midnight: @until * 60 } } }
 }
 
 pub data OvertimeDraft { after: Tens, nudge: Nudge, step: Step, week_starts: Weekday }
