@@ -10,14 +10,14 @@ with scenarios
 const bad_time =
   "must be a time from 00:00 to 23:59. The hour needs two digits, on the 24-hour clock"
 
-const roster_commands = [
-  "pay -",
-  "quote - --date 2027-01-11 --start 12:00 --minutes 30 --pool Lido",
-  "payroll - --from 2027-01-01 --to 2027-01-31",
-]
-
+// Every command refuses the roster in the same words.
 fn expect_refused(input: Text, message: Str) {
-  for command in roster_commands { expect swimpay(command, input) == refusal(1, message) }
+  command = each(
+    "pay -",
+    "quote - --date 2027-01-11 --start 12:00 --minutes 30 --pool Lido",
+    "payroll - --from 2027-01-01 --to 2027-01-31",
+  )
+  expect swimpay(command, input) == refusal(1, message)
 }
 
 fn afternoon_and(start: Str) -> Text { roster_json([entry(11, "15:30", 60), entry(11, start, 30)]) }
@@ -26,6 +26,18 @@ fn afternoon_and(start: Str) -> Text { roster_json([entry(11, "15:30", 60), entr
 fn two_lessons_at_once(instructors: [(Str, Str)], second: Str) -> Text {
   lessons = [entry(11, "09:00", 100), entry(11, "09:00", 100, second, "School")]
   roster_json(lessons, instructors: instructors)
+}
+
+test "a command line with no roster exits with 2" { expect swimpay("pay").exit_code == 2 }
+
+test "a quote for a lesson that can't be taught exits with 2" {
+  lesson = each("--start 16:30 --minutes 0", "--start 25:00 --minutes 30")
+  expect swimpay("quote roster.json --date 2027-01-11 {lesson} --pool School").exit_code == 2
+}
+
+test "a quote for an unknown pool exits with 1" {
+  expect swimpay("quote roster.json --date 2027-01-11 --start 16:30 --minutes 30 --pool Sea")
+    == refusal(1, `"Sea" isn't one of the pools`)
 }
 
 test "a quote for 4:30 exits with 2" {
@@ -44,32 +56,31 @@ test "payroll exits with 2 for a missing or bad date, or dates out of order" {
   expect refused.exit_code == 2 and refused.stdout == "" and refused.stderr.contains(message)
 }
 
-test "a bad roster exits with 1, and one that can't be read with 2" {
-  expect swimpay("pay -", example_json().replace("07:30", "7.30"))
-    == refusal(1, "\"lessons[1].start\": {bad_time}")
-  expect swimpay("pay -", example_json().replace(`"name": "Ben"`, `"name": "Bo"`))
-    == refusal(1, `lesson 6: "Ben" isn't one of the instructors`)
-  expect swimpay("pay x") == refusal(2, `"x": no such file or folder`)
-  expect swimpay("pay").exit_code == 2
+test "a roster that can't be read exits with 2" {
+  expect swimpay(each("pay x", "payroll x --from 2027-01-11 --to 2027-01-11"))
+    == refusal(2, `"x": no such file or folder`)
 }
 
-test "payroll fails as pay does for a bad or unreadable roster" {
-  dates = "--from 2027-01-11 --to 2027-01-11"
-  expect swimpay("payroll - {dates}", example_json().replace(`"name": "Ben"`, `"name": "Bo"`))
-    == refusal(1, `lesson 6: "Ben" isn't one of the instructors`)
-  expect swimpay("payroll x {dates}") == refusal(2, `"x": no such file or folder`)
+test "a bad roster exits with 1" {
+  (from, to, message) = each(
+    ("07:30", "7.30", "\"lessons[1].start\": {bad_time}"),
+    (`"name": "Ben"`, `"name": "Bo"`, `lesson 6: "Ben" isn't one of the instructors`),
+  )
+  expect_refused(example_json().replace(from, to), message)
 }
 
-test "a null is refused for the travel times or the higher rates" {
+test "a null is refused for the travel times" {
   trips = `[{"from": "Lido", "to": "School", "minutes": 20}]`
   expect_refused(example_json().replace(trips, "null"), `"travel": is null`)
-  expect_refused(roster_json([], [`"higher_rates": null`]), `"agreement.higher_rates": is null`)
 }
 
-test "a lesson at 4:30 is refused, and one at 04:30 is in the morning" {
+test "a lesson at 4:30 is refused" {
   expect_refused(afternoon_and("4:30"), "\"lessons[1].start\": {bad_time}")
-  expect_total_pay(afternoon_and("04:30"), "108.50")
-  expect_total_pay(afternoon_and("16:30"), "48.00")
+}
+
+test "a lesson at 04:30 is accepted, and is in the morning" {
+  (start, total) = each(("04:30", "108.50"), ("16:30", "48.00"))
+  expect_total_pay(afternoon_and(start), total)
 }
 
 test "one instructor can't be listed again with a space after her name" {
@@ -77,10 +88,16 @@ test "one instructor can't be listed again with a space after her name" {
     two_lessons_at_once([("Ana", "24"), ("Ana ", "24")], "Ana "),
     `"instructors[1].name": can't start or end with white space`,
   )
+}
 
-  one_ana = two_lessons_at_once([("Ana", "24")], "Ana")
-  expect_total_pay(one_ana, "48.00")
-  expect swimpay("pay -", one_ana).stdout.contains("at Lido overlaps 09:00-10:40 at School")
+test "under one name, the same two lessons are paid once, with a warning" {
+  printed = swimpay("pay -", two_lessons_at_once([("Ana", "24")], "Ana")).stdout
+  expect printed.ends_with("Total pay: 48.00\n")
+  expect printed.contains("at Lido overlaps 09:00-10:40 at School")
+}
+
+test "a null is refused for the higher rates" {
+  expect_refused(roster_json([], [`"higher_rates": null`]), `"agreement.higher_rates": is null`)
 }
 
 test "a roster that lists a rate twice exits with 1" {
