@@ -7,7 +7,7 @@ import ./owed_rates {
   pays_no_less, percent_of, flat_amount_of, is_flat, is_highest_percentage, week_began,
 }
 
-part proofs/coverage
+part proofs/coverage, proofs/leaders
 
 pub type Rate = ordinary | higher(HigherRate) | overtime(Overtime)
 
@@ -39,13 +39,16 @@ pub fn Rate.hourly_pay(self, own: Price) -> Int {
   }
 }
 
+// Where `rates_of` puts the ordinary rate, and so where a day or a row has its ordinary minutes.
+pub const ordinary_index = 0
+
 // Returns the agreement's rates in the order in which they're shown, which also settles ties
 // among the higher rates and overtime.
 pub fn rates_of(agreement: Agreement) -> List<Rate> {
   spec listed = agreement.higher_rates
 
   claim result.size == 1 + listed.size + Int(agreement.overtime is not none)
-  claim result[0] == :ordinary
+  claim result[ordinary_index] == :ordinary
   claim every i in 0..listed.size { result[i + 1] == :higher(listed[i]) }
   claim if agreement.overtime is some(overtime) { result[listed.size + 1] == :overtime(overtime) }
 
@@ -83,79 +86,77 @@ pub fn minutes_by_rate(day: [Block], paid: [Block], rates: [Rate], own: Price) -
       invariant minutes.sum()
         == day[..done].sum(other => other.paid_end - other.start) + at - block.start
 
-      (index, until) = highest_rate(rates, own, paid, at, block.paid_end)
-      proof a_run_has_one_rate(rates, own, index, paid, block.start, at, until)
-      minutes[index] += until - at
-      at = until
+      run = highest_rate(rates, own, paid, at, block.paid_end)
+      proof a_run_has_one_rate(rates, own, run.rate_index, paid, block.start, at, run.until)
+      minutes[run.rate_index] += run.until - at
+      at = run.until
     }
   }
 
   minutes
 }
 
-// Returns the position of the rate that's paid from `at`, and an instant up to which it lasts.
-fn highest_rate(
-  rates: [Rate],
-  own: Price,
-  paid: [Block],
-  at: Instant,
-  end: Instant,
-) -> (Int, Instant) {
+// The minutes up to `until`, which are all paid at one rate.
+data Run { rate_index: Int, until: Instant }
+
+// Returns the run that starts at `at`. It ends as soon as any rate may start or stop applying.
+fn highest_rate(rates: [Rate], own: Price, paid: [Block], at: Instant, end: Instant) -> Run {
   proved require rates.first() is some(:ordinary), are_in_order(paid), at < end
 
-  claim 0 <= result.0 < rates.size and at < result.1 <= end
-  claim hourly_pay_of(rates[result.0], own) >= own.units * 100
-  claim every minute in at..result.1 { is_highest(rates, own, result.0, paid, minute) }
+  claim 0 <= result.rate_index < rates.size and at < result.until <= end
+  claim hourly_pay_of(rates[result.rate_index], own) >= own.units * 100
+  claim every minute in at..result.until { is_highest(rates, own, result.rate_index, paid, minute) }
 
-  // Percentages are compared as such, since on an hourly rate of 0.00 they all pay the same.
-  var best_percentage = 0, percent = 100, best_flat: Int? = none, flat: Price = 0, until = end
+  var leaders = Leaders {}, until = end
   for index in 1..rates.size {
-    invariant 0 <= best_percentage < index and percent == percent_of(rates[best_percentage])
-
-    // Among the rates so far, none starts or stops covering minutes before `until`.
-    invariant every minute in at..until {
-      is_highest_percentage(rates[..index], best_percentage, paid, minute)
-    }
-
-    invariant if best_flat is some(best) {
-      0 < best < index and flat_amount_of(rates[best]) == flat
-    }
-
-    invariant every minute in at..until { is_highest_flat(rates[..index], best_flat, paid, minute) }
+    invariant are_among(leaders, rates[..index])
+    invariant every minute in at..until { are_highest(leaders, rates[..index], paid, minute) }
 
     coverage = rates[index].coverage(paid, at)
     until = min(until, coverage.until)
-    if not coverage.is_covered { continue }
-    amount = rates[index].amount() else continue
-    match amount {
-      :percent(offered) => if offered > percent {
-        best_percentage = index
-        percent = offered
-      }
-      :flat(offered) => if best_flat is none or offered > flat {
-        best_flat = index
-        flat = offered
-      }
+    if coverage.is_covered and rates[index].amount() is some(amount) {
+      leaders.consider(index, amount)
     }
   }
 
-  // Every rate has now been tried, so only the two winners are left to compare.
-  prove every minute in at..until {
-    is_highest_percentage(rates, best_percentage, paid, minute)
-      and is_highest_flat(rates, best_flat, paid, minute)
-  }
+  // Every rate has now been tried, so only the two leaders are left to compare.
+  prove every minute in at..until { are_highest(leaders, rates, paid, minute) }
 
-  if best_flat is some(index) and beats(rates, index, best_percentage, own) {
-    return (index, until)
-  }
+  Run { rate_index: leaders.winner(rates, own), until }
+}
 
-  (best_percentage, until)
+// The highest rate of each kind so far. Percentages are compared as such, and not by what they pay,
+// since on an hourly rate of 0.00 they all pay the same.
+data Leaders {
+  percentage: Percentage = Percentage { index: ordinary_index, percent: 100 },
+  flat: Flat? = none,
+}
+
+data Percentage { index: Int, percent: Int }
+data Flat { index: Int, amount: Price }
+
+// A rate has to be higher to take the lead, so a tie goes to the one that was considered first.
+fn Leaders.consider(edit self, index: Int, offered: Amount) {
+  match offered {
+    :percent(percent) => if percent > @percentage.percent {
+      @percentage = Percentage { index, percent }
+    }
+    :flat(amount) => if @flat is not some(leader) or amount > leader.amount {
+      @flat = Flat { index, amount }
+    }
+  }
+}
+
+// Returns the index of the leader that pays this instructor more.
+fn Leaders.winner(self, rates: [Rate], own: Price) -> Int {
+  if @flat is some(flat) and beats(rates, flat.index, @percentage.index, own) { return flat.index }
+  @percentage.index
 }
 
 // A tie goes to the first listed, but the ordinary rate isn't one that the agreement lists.
 fn beats(rates: [Rate], index: Int, other: Int, own: Price) -> Bool {
   lead = rates[index].hourly_pay(own) - rates[other].hourly_pay(own)
-  lead > 0 or (lead == 0 and (other == 0 or index < other))
+  lead > 0 or (lead == 0 and (other == ordinary_index or index < other))
 }
 
 // Whether a rate covers a minute. The answer is the same for each later minute before `until`.

@@ -10,7 +10,7 @@ import ./lessons { Lesson }
 import ./pay { Day }
 import ./payroll { Row }
 import ./quotes { Quote }
-import ./rates { Rate, rates_of }
+import ./rates { Rate, ordinary_index, rates_of }
 import ./roster { Statement }
 import ./warnings { Warning }
 
@@ -45,7 +45,7 @@ fn statement_text(statement: Statement, agreement: Agreement) -> Text {
   for day in statement.days {
     add_line(edit out, "  {day_text(day)}")
     for block in day.blocks { add_line(edit out, "    {block_text(block)}") }
-    if day.minutes_by_rate[0] < day.paid_minutes {
+    if day.minutes_by_rate[ordinary_index] < day.paid_minutes {
       add_line(edit out, "    Rates: {rates_text(day, rates)}")
     }
   }

@@ -67,20 +67,3 @@ proof fn a_run_has_one_rate(
     prove count_highest(rates, own, i, paid, at, until) == if i == index { until - at } else { 0 }
   }
 }
-
-// Of the flat rates that cover the minute, `best` is the first of the highest, or none if none
-// does.
-spec fn is_highest_flat(rates: [Rate], best: Int?, paid: [Block], minute: Int) -> Bool {
-  index = best else return every other in 0..rates.size {
-    not (is_flat(rates[other]) and applies(rates[other], paid, minute))
-  }
-
-  0 <= index < rates.size
-    and flat_amount_of(rates[index]) is some(amount)
-    and applies(rates[index], paid, minute)
-    and every other in 0..rates.size {
-      if flat_amount_of(rates[other]) is some(offered) and applies(rates[other], paid, minute) {
-        offered < amount or (offered == amount and other >= index)
-      }
-    }
-}
