@@ -145,11 +145,11 @@ fn meets(rate: HigherRate, minute: Int) -> Bool {
 // What it pays an hour is in hundredths of a cent.
 data Offer { column: Int, percent: Int?, hourly: Int }
 
-fn share(column: Int, percent: Int, own: Price) -> Offer {
-  Offer { column, percent, hourly: own.units * percent }
+fn share(column: Int, percent: Int, own_rate: Price) -> Offer {
+  Offer { column, percent, hourly: own_rate.units * percent }
 }
 
-fn price_sheet(sheet: [Label], agreement: Agreement, own: Price) -> List<Offer?> {
+fn price_sheet(sheet: [Label], agreement: Agreement, own_rate: Price) -> List<Offer?> {
   var prices = List<Offer?>(), paid_this_week = 0
   for minute, label in sheet {
     if agreement.overtime is some(overtime)
@@ -167,19 +167,19 @@ fn price_sheet(sheet: [Label], agreement: Agreement, own: Price) -> List<Offer?>
     var offers = List<Offer>()
     for index, rate in agreement.higher_rates {
       if not meets(rate, minute) { continue }
-      if rate.amount is :percent(percent) { offers.push(share(index + 1, percent, own)) }
-      if rate.amount is :flat(amount) and amount >= own {
+      if rate.amount is :percent(percent) { offers.push(share(index + 1, percent, own_rate)) }
+      if rate.amount is :flat(amount) and amount >= own_rate {
         offers.push(Offer { column: index + 1, percent: none, hourly: amount.units * 100 })
       }
     }
 
     if agreement.overtime is some(overtime) and paid_this_week > overtime.after_minutes {
-      offers.push(share(agreement.higher_rates.size + 1, overtime.percent, own))
+      offers.push(share(agreement.higher_rates.size + 1, overtime.percent, own_rate))
     }
 
     top_percent = offers.filter_map(offer => offer.percent).max()
     offers.retain(offer => offer.percent is none or offer.percent == top_percent)
-    prices.push(offers.min_by(offer => (-offer.hourly, offer.column)) else share(0, 100, own))
+    prices.push(offers.min_by(offer => (-offer.hourly, offer.column)) else share(0, 100, own_rate))
   }
 
   prices
@@ -191,13 +191,13 @@ test "each day is paid for its minutes on the time sheet, each at its own rate" 
   any_rate: Price,
 ) {
   // On 0.00 every percentage pays the same, and on 24.00 each is a whole number of cents.
-  hourly_rate: Price = each(any_rate, 0, 24)
+  own_rate: Price = each(any_rate, 0, 24)
   lessons = drafts.map(draft => draft.lesson())
-  agreement = rates.terms(hourly_rate)
-  prices = price_sheet(time_sheet(lessons, agreement), agreement, hourly_rate)
+  agreement = rates.terms(own_rate)
+  prices = price_sheet(time_sheet(lessons, agreement), agreement, own_rate)
   origin = samples.at("00:00", day: 10)
   columns = 1 + agreement.higher_rates.size + Int(agreement.overtime is not none)
-  for day in pay.paid_days(taught(lessons), hourly_rate, agreement, town()) {
+  for day in pay.paid_days(taught(lessons), own_rate, agreement, town()) {
     var minutes = List.filled(columns, 0), exact = 0
     for block in day.blocks {
       for minute in block.start..block.paid_end {

@@ -81,12 +81,12 @@ pub spec fn percent_of(rate: Rate) -> Int {
   }
 }
 
-// In hundredths of a cent, for an instructor whose own rate is `own`.
-pub spec fn hourly_pay_of(rate: Rate, own: Price) -> Int {
+// In hundredths of a cent.
+pub spec fn hourly_pay_of(rate: Rate, own_rate: Price) -> Int {
   if flat_amount_of(rate) is some(amount) {
     amount.units * 100
   } else {
-    own.units * percent_of(rate)
+    own_rate.units * percent_of(rate)
   }
 }
 
@@ -119,13 +119,19 @@ spec fn place_in_a_tie(rates: [Rate], index: Int) -> Int {
 }
 
 // The rate at `index` competes for the minute. Any other that does pays less, or loses the tie.
-pub spec fn is_highest(rates: [Rate], own: Price, index: Int, paid: [Block], minute: Int) -> Bool {
+pub spec fn is_highest(
+  rates: [Rate],
+  own_rate: Price,
+  index: Int,
+  paid: [Block],
+  minute: Int,
+) -> Bool {
   0 <= index < rates.size
     and competes(rates, index, paid, minute)
     and every other in 0..rates.size {
       if competes(rates, other, paid, minute) {
-        hourly_pay_of(rates[other], own) < hourly_pay_of(rates[index], own)
-          or (hourly_pay_of(rates[other], own) == hourly_pay_of(rates[index], own)
+        hourly_pay_of(rates[other], own_rate) < hourly_pay_of(rates[index], own_rate)
+          or (hourly_pay_of(rates[other], own_rate) == hourly_pay_of(rates[index], own_rate)
             and place_in_a_tie(rates, other) >= place_in_a_tie(rates, index))
       }
     }
@@ -133,34 +139,34 @@ pub spec fn is_highest(rates: [Rate], own: Price, index: Int, paid: [Block], min
 
 pub spec fn count_highest(
   rates: [Rate],
-  own: Price,
+  own_rate: Price,
   index: Int,
   paid: [Block],
   from: Int,
   to: Int,
 ) -> Int {
-  range_list(from, to).count(minute => is_highest(rates, own, index, paid, minute))
+  range_list(from, to).count(minute => is_highest(rates, own_rate, index, paid, minute))
 }
 
 // The wages for each rate's number of minutes, in 6,000ths of a cent.
-pub spec fn exact_wages(minutes: [Int], rates: [Rate], own: Price) -> Int {
-  range_list(0, rates.size).sum(i => (minutes.get(i) else 0) * hourly_pay_of(rates[i], own))
+pub spec fn exact_wages(minutes: [Int], rates: [Rate], own_rate: Price) -> Int {
+  range_list(0, rates.size).sum(i => (minutes.get(i) else 0) * hourly_pay_of(rates[i], own_rate))
 }
 
 // No minute is counted under a rate that pays less than the instructor's own.
-pub spec fn pays_no_less(minutes: [Int], rates: [Rate], own: Price) -> Bool {
+pub spec fn pays_no_less(minutes: [Int], rates: [Rate], own_rate: Price) -> Bool {
   minutes.size == rates.size and every i in 0..rates.size {
-    minutes[i] == 0 or hourly_pay_of(rates[i], own) >= own.units * 100
+    minutes[i] == 0 or hourly_pay_of(rates[i], own_rate) >= own_rate.units * 100
   }
 }
 
 // How many of the blocks' minutes are owed the rate at `index`.
 pub spec fn minutes_owed(
   rates: [Rate],
-  own: Price,
+  own_rate: Price,
   index: Int,
   paid: [Block],
   blocks: [Block],
 ) -> Int {
-  blocks.sum(block => count_highest(rates, own, index, paid, block.start, block.paid_end))
+  blocks.sum(block => count_highest(rates, own_rate, index, paid, block.start, block.paid_end))
 }

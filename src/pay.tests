@@ -56,9 +56,9 @@ test "wages at several rates are still rounded just once" {
 }
 
 test "a flat rate pays the same whoever works it, but never less than their own rate" {
-  (own, wages): (Price, Money) = each((0, 68), (21.37, 68), (34, 68), (34.01, 68.02))
+  (own_rate, wages): (Price, Money) = each((0, 68), (21.37, 68), (34, 68), (34.01, 68.02))
   agreement = Agreement { ..terms(), higher_rates: [flat(34)] }
-  expect paid_days(taught([lesson("07:00")]), own, agreement, town())[0].wages == wages
+  expect paid_days(taught([lesson("07:00")]), own_rate, agreement, town())[0].wages == wages
 }
 
 test "wages at a flat rate and a percentage are rounded together" {

@@ -231,14 +231,15 @@ pub proof fn each_owed_minute_is_paid_at_its_highest_rate(
   }
 
   spec split_day = agreement.split_day
-  spec own = schedule.instructor.hourly_rate
+  spec own_rate = schedule.instructor.hourly_rate
 
   claim if schedule.statement(agreement, pools) returns statement
       and rates_of(agreement) returns rates {
     paid = statement.days.flat_map(day => day.blocks)
     every i in 0..rates.size {
       minutes_at(statement.days, i) == range_list(from, to).count(
-        minute => is_owed(duties, agreement, minute) and is_highest(rates, own, i, paid, minute)
+        minute => is_owed(duties, agreement, minute)
+          and is_highest(rates, own_rate, i, paid, minute)
       )
     }
   }
@@ -248,14 +249,15 @@ pub proof fn each_owed_minute_is_paid_at_its_highest_rate(
       and rates_of(agreement) returns rates {
     days = statement.days
     premiums = split_day.premium.units * days.sum(day => premiums_owed(day.blocks, split_day))
-    exact = range_list(0, rates.size).sum(i => minutes_at(days, i) * hourly_pay_of(rates[i], own))
+    exact =
+      range_list(0, rates.size).sum(i => minutes_at(days, i) * hourly_pay_of(rates[i], own_rate))
     rounding = (total.units - premiums) * 6000 - exact
     -2999 * days.size <= rounding <= 3000 * days.size
   }
 
   if schedule.statement(agreement, pools) returns statement and rates_of(agreement) returns rates {
-    days_add_up(statement.days, own, rates, split_day)
-    wages_add_up_by_rate(statement.days, rates, own)
+    days_add_up(statement.days, own_rate, rates, split_day)
+    wages_add_up_by_rate(statement.days, rates, own_rate)
     if paid_blocks(lessons, agreement, pools) returns blocks {
       prove every minute: Instant {
         is_paid(blocks, minute) == is_owed(duties, agreement, minute)
@@ -270,15 +272,17 @@ pub proof fn each_owed_minute_is_paid_at_its_highest_rate(
       paid = statement.days.flat_map(day => day.blocks)
       prove every i in 0..rates.size {
         minutes_at(statement.days, i) == range_list(from, to).count(
-          minute => is_owed(duties, agreement, minute) and is_highest(rates, own, i, paid, minute)
+          minute => is_owed(duties, agreement, minute)
+            and is_highest(rates, own_rate, i, paid, minute)
         )
       } by {
-        days_count_the_rate(statement.days, rates, own, i, paid)
-        blocks_count_the_rate(paid, rates, own, i, paid, from, to)
+        days_count_the_rate(statement.days, rates, own_rate, i, paid)
+        blocks_count_the_rate(paid, rates, own_rate, i, paid, from, to)
         count_same(
           range_list(from, to),
-          minute => is_paid(paid, minute) and is_highest(rates, own, i, paid, minute),
-          minute => is_owed(duties, agreement, minute) and is_highest(rates, own, i, paid, minute),
+          minute => is_paid(paid, minute) and is_highest(rates, own_rate, i, paid, minute),
+          minute => is_owed(duties, agreement, minute)
+            and is_highest(rates, own_rate, i, paid, minute),
         )
       }
     }
@@ -360,14 +364,14 @@ spec fn differ_by_late_cancellations(
 pub proof fn a_late_cancellation_pays_as_taught(
   planned: [Booking],
   actual: [Booking],
-  hourly_rate: Price,
+  own_rate: Price,
   agreement: Agreement,
   pools: Pools,
 ) {
   require differ_by_late_cancellations(planned, actual, agreement)
 
-  claim paid_days(actual, hourly_rate, agreement, pools)
-    == paid_days(planned, hourly_rate, agreement, pools)
+  claim paid_days(actual, own_rate, agreement, pools)
+    == paid_days(planned, own_rate, agreement, pools)
 
   same_lessons_are_owed(planned, actual, agreement)
 }
@@ -433,16 +437,16 @@ pub proof fn rates_only_raise_wages(
 // Whichever rate a minute goes to, no other that covers it would have paid the instructor more.
 pub proof fn no_other_rate_would_pay_more(
   rates: [Rate],
-  own: Price,
+  own_rate: Price,
   index: Int,
   other: Int,
   paid: [Block],
   minute: Instant,
 ) {
-  require is_highest(rates, own, index, paid, minute)
+  require is_highest(rates, own_rate, index, paid, minute)
   require 0 <= other < rates.size, applies(rates[other], paid, minute)
 
-  claim hourly_pay_of(rates[other], own) <= hourly_pay_of(rates[index], own)
+  claim hourly_pay_of(rates[other], own_rate) <= hourly_pay_of(rates[index], own_rate)
 
   if not is_flat(rates[other]) { one_percentage_is_highest(rates, other, paid, minute) }
 }
@@ -459,12 +463,12 @@ pub proof fn a_flat_rate_pays_just_its_amount(
   require 0 <= listed < agreement.higher_rates.size,
     agreement.higher_rates[listed].amount == :flat(amount)
 
-  spec own = schedule.instructor.hourly_rate
+  spec own_rate = schedule.instructor.hourly_rate
 
   claim if schedule.statement(agreement, pools) returns statement
       and rates_of(agreement) returns rates {
     every day in statement.days {
-      others = wages_apart_from(listed + 1, day.minutes_by_rate, rates, own)
+      others = wages_apart_from(listed + 1, day.minutes_by_rate, rates, own_rate)
       flat = day.minutes_by_rate[listed + 1] * amount.units * 100
       -3000 < day.wages.units * 6000 - others - flat <= 3000
     }
@@ -472,25 +476,28 @@ pub proof fn a_flat_rate_pays_just_its_amount(
 
   if schedule.statement(agreement, pools) returns statement and rates_of(agreement) returns rates {
     prove every day in statement.days {
-      exact_wages(day.minutes_by_rate, rates, own)
-        == wages_apart_from(listed + 1, day.minutes_by_rate, rates, own)
+      exact_wages(day.minutes_by_rate, rates, own_rate)
+        == wages_apart_from(listed + 1, day.minutes_by_rate, rates, own_rate)
           + day.minutes_by_rate[listed + 1] * amount.units * 100
     } by {
-      one_rate_splits_off(listed + 1, day.minutes_by_rate, rates, own)
+      one_rate_splits_off(listed + 1, day.minutes_by_rate, rates, own_rate)
     }
   }
 }
 
-spec fn wages_apart_from(index: Int, minutes: [Int], rates: [Rate], own: Price) -> Int {
-  range_list(0, rates.size)
-    .sum(i => if i == index { 0 } else { (minutes.get(i) else 0) * hourly_pay_of(rates[i], own) })
+spec fn wages_apart_from(index: Int, minutes: [Int], rates: [Rate], own_rate: Price) -> Int {
+  range_list(0, rates.size).sum(i => if i == index {
+    0
+  } else {
+    (minutes.get(i) else 0) * hourly_pay_of(rates[i], own_rate)
+  })
 }
 
 // With no flat rate, a minute goes to its highest percentage, and is paid that share of the
 // instructor's own rate. That holds even for 0.00, of which every percentage is the same.
 pub proof fn without_flat_rates_the_percentages_decide(
   agreement: Agreement,
-  own: Price,
+  own_rate: Price,
   paid: [Block],
   minute: Instant,
 ) {
@@ -499,8 +506,9 @@ pub proof fn without_flat_rates_the_percentages_decide(
   claim if rates_of(agreement) returns rates {
     every i in 0..rates.size {
       not is_flat(rates[i])
-        and is_highest(rates, own, i, paid, minute) == is_highest_percentage(rates, i, paid, minute)
-        and hourly_pay_of(rates[i], own) == own.units * percent_of(rates[i])
+        and is_highest(rates, own_rate, i, paid, minute)
+          == is_highest_percentage(rates, i, paid, minute)
+        and hourly_pay_of(rates[i], own_rate) == own_rate.units * percent_of(rates[i])
     }
   }
 }

@@ -28,13 +28,13 @@ pub fn Rate.amount(self) -> Amount? {
   }
 }
 
-// What an hour pays someone whose own rate is `own`. It's in hundredths of a cent, and so is exact.
-pub fn Rate.hourly_pay(self, own: Price) -> Int {
-  claim result == hourly_pay_of(self, own)
+// What an hour pays an instructor at this rate. It's in hundredths of a cent, and so is exact.
+pub fn Rate.hourly_pay(self, own_rate: Price) -> Int {
+  claim result == hourly_pay_of(self, own_rate)
 
   match @amount() {
-    none => own.units * 100
-    some(:percent(percent)) => own.units * percent
+    none => own_rate.units * 100
+    some(:percent(percent)) => own_rate.units * percent
     some(:flat(amount)) => amount.units * 100
   }
 }
@@ -59,16 +59,16 @@ pub fn rates_of(agreement: Agreement) -> List<Rate> {
 }
 
 // Returns how many of a day's minutes are paid at each of the rates. Overtime depends on the
-// rest of the week, so `paid` has all of the instructor's blocks, in order. `own` is their own
-// hourly rate, which decides whether a flat rate pays them most.
-pub fn minutes_by_rate(day: [Block], paid: [Block], rates: [Rate], own: Price) -> List<Int> {
+// rest of the week, so `paid` has all of the instructor's blocks, in order. Their own hourly rate
+// decides whether a flat rate pays them most.
+pub fn minutes_by_rate(day: [Block], paid: [Block], rates: [Rate], own_rate: Price) -> List<Int> {
   require rates.first() is some(:ordinary)
   proved require are_in_order(paid), every block in day { block.start <= block.paid_end }
 
   claim result.size == rates.size
-  claim every i in 0..rates.size { result[i] == minutes_owed(rates, own, i, paid, day) }
+  claim every i in 0..rates.size { result[i] == minutes_owed(rates, own_rate, i, paid, day) }
   claim every count in result { count >= 0 }
-  claim pays_no_less(result, rates, own)
+  claim pays_no_less(result, rates, own_rate)
   claim result.sum() == day.sum(block => block.paid_end - block.start)
 
   var minutes = List.filled(rates.size, 0)
@@ -79,15 +79,15 @@ pub fn minutes_by_rate(day: [Block], paid: [Block], rates: [Rate], own: Price) -
     while at < block.paid_end {
       invariant every i in 0..rates.size {
         minutes[i]
-          == minutes_owed(rates, own, i, paid, day[..done])
-            + count_highest(rates, own, i, paid, block.start, at)
+          == minutes_owed(rates, own_rate, i, paid, day[..done])
+            + count_highest(rates, own_rate, i, paid, block.start, at)
       }
 
       invariant minutes.sum()
         == day[..done].sum(other => other.paid_end - other.start) + at - block.start
 
-      run = highest_rate(rates, own, paid, at, block.paid_end)
-      proof a_run_has_one_rate(rates, own, run.rate_index, paid, block.start, at, run.until)
+      run = highest_rate(rates, own_rate, paid, at, block.paid_end)
+      proof a_run_has_one_rate(rates, own_rate, run.rate_index, paid, block.start, at, run.until)
       minutes[run.rate_index] += run.until - at
       at = run.until
     }
@@ -100,12 +100,14 @@ pub fn minutes_by_rate(day: [Block], paid: [Block], rates: [Rate], own: Price) -
 data Run { rate_index: Int, until: Instant }
 
 // Returns the run that starts at `at`. It ends as soon as any rate may start or stop applying.
-fn highest_rate(rates: [Rate], own: Price, paid: [Block], at: Instant, end: Instant) -> Run {
+fn highest_rate(rates: [Rate], own_rate: Price, paid: [Block], at: Instant, end: Instant) -> Run {
   proved require rates.first() is some(:ordinary), are_in_order(paid), at < end
 
   claim 0 <= result.rate_index < rates.size and at < result.until <= end
-  claim hourly_pay_of(rates[result.rate_index], own) >= own.units * 100
-  claim every minute in at..result.until { is_highest(rates, own, result.rate_index, paid, minute) }
+  claim hourly_pay_of(rates[result.rate_index], own_rate) >= own_rate.units * 100
+  claim every minute in at..result.until {
+    is_highest(rates, own_rate, result.rate_index, paid, minute)
+  }
 
   var leaders = Leaders {}, until = end
   for index in 1..rates.size {
@@ -122,7 +124,7 @@ fn highest_rate(rates: [Rate], own: Price, paid: [Block], at: Instant, end: Inst
   // Every rate has now been tried, so only the two leaders are left to compare.
   prove every minute in at..until { are_highest(leaders, rates, paid, minute) }
 
-  Run { rate_index: leaders.winner(rates, own), until }
+  Run { rate_index: leaders.winner(rates, own_rate), until }
 }
 
 // The highest rate of each kind so far. Percentages are compared as such, and not by what they pay,
@@ -148,14 +150,17 @@ fn Leaders.consider(edit self, index: Int, offered: Amount) {
 }
 
 // Returns the index of the leader that pays this instructor more.
-fn Leaders.winner(self, rates: [Rate], own: Price) -> Int {
-  if @flat is some(flat) and beats(rates, flat.index, @percentage.index, own) { return flat.index }
+fn Leaders.winner(self, rates: [Rate], own_rate: Price) -> Int {
+  if @flat is some(flat) and beats(rates, flat.index, @percentage.index, own_rate) {
+    return flat.index
+  }
+
   @percentage.index
 }
 
 // A tie goes to the first listed, but the ordinary rate isn't one that the agreement lists.
-fn beats(rates: [Rate], index: Int, other: Int, own: Price) -> Bool {
-  lead = rates[index].hourly_pay(own) - rates[other].hourly_pay(own)
+fn beats(rates: [Rate], index: Int, other: Int, own_rate: Price) -> Bool {
+  lead = rates[index].hourly_pay(own_rate) - rates[other].hourly_pay(own_rate)
   lead > 0 or (lead == 0 and (other == ordinary_index or index < other))
 }
 

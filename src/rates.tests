@@ -8,11 +8,11 @@ fn split(
   higher_rates: List<HigherRate>,
   lessons: [Lesson],
   overtime: Overtime? = none,
-  own: Price = 24,
+  own_rate: Price = 24,
 ) -> List<Int> {
   agreement = Agreement { ..terms(), minimum_call_minutes: 0, higher_rates, overtime }
   paid = paid_blocks(lessons, agreement, town())
-  minutes_by_rate(paid, paid, rates_of(agreement), own)
+  minutes_by_rate(paid, paid, rates_of(agreement), own_rate)
 }
 
 expect split([], [lesson("07:00")]) == [30]
@@ -84,10 +84,10 @@ const half_hour = [lesson("07:00")]
 
 test "a flat rate and a percentage are compared exactly, for the instructor" {
   // 125% of 21.50 is 26.875, and 125% of 21.49 is 26.8625.
-  expect split([rate(125), flat(26.88)], half_hour, own: 21.50) == [0, 0, 30]
-  expect split([flat(26.87), rate(125)], half_hour, own: 21.50) == [0, 0, 30]
-  expect split([rate(125), flat(26.87)], half_hour, own: 21.49) == [0, 0, 30]
-  expect split([flat(26.86), rate(125)], half_hour, own: 21.49) == [0, 0, 30]
+  expect split([rate(125), flat(26.88)], half_hour, own_rate: 21.50) == [0, 0, 30]
+  expect split([flat(26.87), rate(125)], half_hour, own_rate: 21.50) == [0, 0, 30]
+  expect split([rate(125), flat(26.87)], half_hour, own_rate: 21.49) == [0, 0, 30]
+  expect split([flat(26.86), rate(125)], half_hour, own_rate: 21.49) == [0, 0, 30]
 }
 
 test "a tie with a flat rate goes to the first listed, with overtime last" {
@@ -104,14 +104,14 @@ test "a flat rate is passed over just when it's below the instructor's own" {
 }
 
 test "on an hourly rate of nothing, the higher of two percentages still wins" {
-  expect split([rate(125), rate(150)], half_hour, own: 0) == [0, 0, 30]
-  expect split([rate(125)], half_hour, after(10), own: 0) == [0, 10, 20]
-  expect split([rate(1000), flat(0.01)], half_hour, own: 0) == [0, 0, 30]
+  expect split([rate(125), rate(150)], half_hour, own_rate: 0) == [0, 0, 30]
+  expect split([rate(125)], half_hour, after(10), own_rate: 0) == [0, 10, 20]
+  expect split([rate(1000), flat(0.01)], half_hour, own_rate: 0) == [0, 0, 30]
 }
 
 test "a flat rate of nothing ties with just the highest percentage of nothing" {
-  expect split([flat(0)], half_hour, own: 0) == [0, 30]
-  expect split([flat(0), rate(150)], half_hour, own: 0) == [0, 30, 0]
-  expect split([rate(150), flat(0)], half_hour, own: 0) == [0, 30, 0]
-  expect split([rate(125), flat(0), rate(150)], half_hour, own: 0) == [0, 0, 30, 0]
+  expect split([flat(0)], half_hour, own_rate: 0) == [0, 30]
+  expect split([flat(0), rate(150)], half_hour, own_rate: 0) == [0, 30, 0]
+  expect split([rate(150), flat(0)], half_hour, own_rate: 0) == [0, 30, 0]
+  expect split([rate(125), flat(0), rate(150)], half_hour, own_rate: 0) == [0, 0, 30, 0]
 }

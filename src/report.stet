@@ -141,7 +141,7 @@ fn rates_text(day: Day, rates: [Rate]) -> Text {
 fn amount_text(amount: Amount) -> Text {
   match amount {
     :percent(percent) => "{percent}%"
-    :flat(hourly_rate) => "{hourly_rate} an hour"
+    :flat(price) => "{price} an hour"
   }
 }
 

@@ -114,9 +114,9 @@ fn percent_at(step: Step) -> Int { [101, 133, 150, 1000][step] }
 pub type Cent = Int where -1 <= it <= 1
 pub data FlatDraft { step: Step?, off_by: Cent }
 
-fn FlatDraft.amount(self, own: Price) -> Price {
+fn FlatDraft.amount(self, own_rate: Price) -> Price {
   percent = @step.map(step => percent_at(step)) else 100
-  Money.units((own.units * percent / 100 + @off_by).clamp(0, 1_000_000_000))
+  Money.units((own_rate.units * percent / 100 + @off_by).clamp(0, 1_000_000_000))
 }
 
 pub data RateDraft {
@@ -130,8 +130,13 @@ pub data RateDraft {
   nudge: Nudge,
 }
 
-pub fn RateDraft.rate(self, own: Price) -> HigherRate {
-  var made = if @flat is some(draft) { flat(draft.amount(own)) } else { rate(percent_at(@step)) }
+pub fn RateDraft.rate(self, own_rate: Price) -> HigherRate {
+  var made = if @flat is some(draft) {
+    flat(draft.amount(own_rate))
+  } else {
+    rate(percent_at(@step))
+  }
+
   if not @is_by_date and not @days.is_empty() { made.days = :weekdays(@days) }
   if @is_by_date and not @days_after_tenth.is_empty() {
     made.days = :dates(@days_after_tenth.map(days => date(10 + days)))
@@ -146,10 +151,10 @@ pub data OvertimeDraft { after: Tens, nudge: Nudge, step: Step, week_starts: Wee
 
 pub data RatesDraft { higher: List<RateDraft>, overtime: OvertimeDraft? }
 
-pub fn RatesDraft.terms(self, own: Price = 24) -> Agreement {
+pub fn RatesDraft.terms(self, own_rate: Price = 24) -> Agreement {
   Agreement {
     ..terms(changing: 10),
-    higher_rates: @higher.map(draft => draft.rate(own)),
+    higher_rates: @higher.map(draft => draft.rate(own_rate)),
     overtime: @overtime.map(draft => Overtime {
       after_minutes: draft.after * 30 + draft.nudge,
       percent: percent_at(draft.step),

@@ -50,7 +50,7 @@ proof fn the_count_grows_a_minute_at_a_time(paid: [Block], from: Int, at: Int, l
 
 proof fn a_run_has_one_rate(
   rates: [Rate],
-  own: Price,
+  own_rate: Price,
   index: Int,
   paid: [Block],
   from: Int,
@@ -58,12 +58,13 @@ proof fn a_run_has_one_rate(
   until: Int,
 ) {
   require from <= at <= until
-  require every minute in at..until { is_highest(rates, own, index, paid, minute) }
+  require every minute in at..until { is_highest(rates, own_rate, index, paid, minute) }
 
   claim every i in 0..rates.size {
-    count_highest(rates, own, i, paid, from, until)
-      == count_highest(rates, own, i, paid, from, at) + if i == index { until - at } else { 0 }
+    count_highest(rates, own_rate, i, paid, from, until)
+      == count_highest(rates, own_rate, i, paid, from, at) + if i == index { until - at } else { 0 }
   } by {
-    prove count_highest(rates, own, i, paid, at, until) == if i == index { until - at } else { 0 }
+    prove count_highest(rates, own_rate, i, paid, at, until)
+      == if i == index { until - at } else { 0 }
   }
 }

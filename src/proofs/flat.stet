@@ -19,10 +19,10 @@ proof fn one_percentage_is_highest(rates: [Rate], covering: Int, paid: [Block], 
   if better is some(index) { one_percentage_is_highest(rates, index, paid, minute) }
 }
 
-proof fn one_rate_splits_off(index: Int, minutes: [Int], rates: [Rate], own: Price) {
+proof fn one_rate_splits_off(index: Int, minutes: [Int], rates: [Rate], own_rate: Price) {
   require 0 <= index < rates.size
 
-  claim exact_wages(minutes, rates, own)
-    == wages_apart_from(index, minutes, rates, own)
-      + (minutes.get(index) else 0) * hourly_pay_of(rates[index], own)
+  claim exact_wages(minutes, rates, own_rate)
+    == wages_apart_from(index, minutes, rates, own_rate)
+      + (minutes.get(index) else 0) * hourly_pay_of(rates[index], own_rate)
 }

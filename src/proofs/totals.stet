@@ -1,34 +1,32 @@
 // Why a statement's days add up to the pay for the minutes in its blocks.
 part of proved
 
-proof fn days_add_up(days: [Day], hourly_rate: Price, rates: [Rate], split_day: SplitDay) {
-  require every day in days { is_priced(day, hourly_rate, rates, split_day) }
+proof fn days_add_up(days: [Day], own_rate: Price, rates: [Rate], split_day: SplitDay) {
+  require every day in days { is_priced(day, own_rate, rates, split_day) }
 
   spec minutes = days.sum(day => day.paid_minutes)
 
   claim minutes == days.flat_map(day => day.blocks).sum(block => block.paid_end - block.start)
   claim -2999 * days.size
     <= days.sum(day => day.wages.units) * 6000
-      - days.sum(day => exact_wages(day.minutes_by_rate, rates, hourly_rate))
+      - days.sum(day => exact_wages(day.minutes_by_rate, rates, own_rate))
     <= 3000 * days.size
   claim days.sum(day => day.premiums.units)
     == split_day.premium.units * days.sum(day => premiums_owed(day.blocks, split_day))
 
   if days.size > 0 {
-    days_add_up(days[..days.size - 1], hourly_rate, rates, split_day)
+    days_add_up(days[..days.size - 1], own_rate, rates, split_day)
   }
 }
 
-proof fn plain_days_add_up(days: [Day], hourly_rate: Price) {
-  require every day in days {
-    day.wages.units == plain_cents(day.paid_minutes, hourly_rate)
-  }
+proof fn plain_days_add_up(days: [Day], own_rate: Price) {
+  require every day in days { day.wages.units == plain_cents(day.paid_minutes, own_rate) }
 
   claim -29 * days.size
-    <= days.sum(day => day.wages.units) * 60 - hourly_rate.units * days.sum(day => day.paid_minutes)
+    <= days.sum(day => day.wages.units) * 60 - own_rate.units * days.sum(day => day.paid_minutes)
     <= 30 * days.size
 
-  if days.size > 0 { plain_days_add_up(days[..days.size - 1], hourly_rate) }
+  if days.size > 0 { plain_days_add_up(days[..days.size - 1], own_rate) }
 }
 
 proof fn lengths_count_the_minutes(blocks: [Block], from: Int, to: Int) {
