@@ -1,7 +1,11 @@
 // Finds the trip that an instructor is paid for before each lesson.
+import time
+import ./clock { Instant }
 import ./lessons { Lesson, came_from, is_in_order }
 import ./owed { travel_before }
 import ./pools { Pools }
+
+part proofs/departure
 
 // Returns the minutes of travel before each lesson. Where lessons start or end together, as a
 // replacement does with a canceled one, the instructor may be at either pool, so the longest
@@ -12,45 +16,52 @@ pub fn paid_trips(sorted: [Lesson], pools: Pools) -> List<Int> {
   claim result.size == sorted.size
   claim every i in 0..sorted.size { result[i] == travel_before(sorted, i, pools) }
 
-  // The instructor sets off from the lesson that ends last, which in an overlap may not be the
-  // one that starts last. The origins are the pools of the lessons on its date that end with it.
-  var latest = sorted.first() else return []
-  var origins: List<Str> = [sorted[0].pool], trips: List<Int> = [0]
+  if sorted.is_empty() { return [] }
+  var departure = Departure.after(sorted[0]), trips: List<Int> = [0]
   for index in 1..sorted.size {
-    invariant latest == came_from(sorted, index)
-    invariant every i in 0..index {
-      if sorted[i].ends_at() == latest.ends_at() { sorted[i].date <= latest.date }
-    }
-
+    invariant is_departure_for(departure, sorted, index)
     invariant trips.size == index
     invariant every i in 0..index { trips[i] == travel_before(sorted, i, pools) }
-    invariant every pool in origins {
-      any i in 0..index {
-        sorted[i].ends_at() == latest.ends_at()
-          and sorted[i].date == latest.date
-          and sorted[i].pool == pool
-      }
-    }
 
-    invariant every i in 0..index {
-      if sorted[i].ends_at() == latest.ends_at() and sorted[i].date == latest.date {
-        any pool in origins { sorted[i].pool == pool }
-      }
-    }
-
-    // Getting to a day's first lesson is a commute, and isn't paid.
-    lesson = sorted[index]
-    has_trip = latest.date == lesson.date and latest.ends_at() <= lesson.starts_at()
-    trips.push(if has_trip { longest_trip(origins, sorted[index..], pools) } else { 0 })
-
-    if lesson.ends_at() >= latest.ends_at() {
-      if lesson.ends_at() > latest.ends_at() or lesson.date != latest.date { origins.clear() }
-      latest = lesson
-      origins.push_unique(lesson.pool)
-    }
+    trips.push(departure.trip_to(sorted[index..], pools))
+    departure.follow(sorted[index])
   }
 
   trips
+}
+
+// When and where an instructor sets off. That's at the end of the lesson that ends last, which in
+// an overlap may not be the one that starts last. The origins are the pools of the lessons on its
+// date that end with it.
+data Departure { date: time.Date, at: Instant, origins: List<Str> }
+
+fn Departure.after(lesson: Lesson) -> Departure {
+  Departure { date: lesson.date, at: lesson.ends_at(), origins: [lesson.pool] }
+}
+
+// Takes in the next lesson to start.
+fn Departure.follow(edit self, lesson: Lesson) {
+  from lesson
+
+  if lesson.ends_at() < @at { return }
+
+  // Lessons from two dates can end together, just after midnight. That isn't a tie, since any trip
+  // that follows is on the later date, and none is paid from a lesson on another.
+  is_tied = lesson.ends_at() == @at and lesson.date == @date
+  if not is_tied { @origins.clear() }
+  @date = lesson.date
+  @at = lesson.ends_at()
+  @origins.push_unique(lesson.pool)
+}
+
+// Getting to a day's first lesson is a commute, and isn't paid. An overlap leaves no time for a
+// trip.
+fn Departure.trip_to(self, upcoming: [Lesson], pools: Pools) -> Int {
+  proved require is_in_order(upcoming), upcoming.size > 0
+
+  next = upcoming[0]
+  if next.date != @date or next.starts_at() < @at { return 0 }
+  longest_trip(@origins, upcoming, pools)
 }
 
 // Returns the longest trip from one of the origins to one of the lessons that start next.
