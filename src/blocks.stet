@@ -7,6 +7,8 @@ import ./owed { Duty, duties_of, is_on_duty }
 import ./pools { Pools }
 import ./travel { paid_trips }
 
+part good_blocks
+
 // What paid minutes were paid for. Each minute counts under one heading.
 pub data Tally {
   lessons: Int = 0,
@@ -26,114 +28,23 @@ pub data Block {
   lessons: List<Lesson>,
 }
 
-pub spec fn pays(block: Block, minute: Int) -> Bool { block.start <= minute < block.paid_end }
-
-pub spec fn is_paid(blocks: [Block], minute: Int) -> Bool {
-  any block in blocks { pays(block, minute) }
-}
-
-pub spec fn are_in_order(blocks: [Block]) -> Bool {
-  (every block in blocks { block.start < block.paid_end }) and every j in 0..blocks.size {
-    every i in 0..j { blocks[i].paid_end <= blocks[j].start }
-  }
-}
-
-// The block pays for the whole lesson, and for changing on both sides of it.
-pub spec fn holds(block: Block, lesson: Lesson, changing: Changing) -> Bool {
-  block.start <= lesson.starts_at() - changing.before_minutes
-    and lesson.ends_at() + changing.after_minutes <= block.work_end
-}
-
-spec fn adds_up(block: Block) -> Bool {
-  tally = block.minutes
-  tally.lessons + tally.changing + tally.travel + tally.gaps + tally.top_up
-    == block.paid_end - block.start
-}
-
-spec fn is_only_work(block: Block) -> Bool {
-  block.start < block.work_end == block.paid_end and adds_up(block)
-}
-
-pub spec fn covers(block: Block, duty: Duty) -> Bool {
-  block.start <= duty.start and duty.end <= block.work_end
-}
-
-// The block's work starts and ends with a duty, and has only duties and short gaps in it.
-pub spec fn is_made_of(block: Block, duties: [Duty], agreement: Agreement) -> Bool {
-  (any duty in duties { duty.start == block.start })
-    and (any duty in duties { duty.end == block.work_end })
-    and every minute in block.start..block.work_end { is_on_duty(duties, agreement, minute) }
-}
-
-pub spec fn minimum_end(block: Block, agreement: Agreement) -> Int {
-  max(block.work_end, block.start + agreement.minimum_call_minutes)
-}
-
 // Returns the blocks in order. Every lesson has to be at one of the pools.
 pub fn paid_blocks(lessons: [Lesson], agreement: Agreement, pools: Pools) -> List<Block> {
-  claim every block in result {
-    block.start < block.work_end <= block.paid_end and adds_up(block)
-  }
+  spec sorted = in_order(lessons)
+  spec duties = duties_of(sorted, agreement, pools)
 
-  claim every lesson in lessons {
-    any block in result { holds(block, lesson, agreement.changing) }
-  }
-
-  // No minute is paid twice.
-  claim every j in 0..result.size {
-    every i in 0..j { result[i].paid_end <= result[j].start }
-  }
-
-  // Whatever is left unpaid between two blocks is longer than the agreed gap.
-  claim every i in 1..result.size {
-    result[i].start == result[i - 1].paid_end
-      or result[i].start - result[i - 1].paid_end > agreement.paid_gap_minutes
-  }
-
-  // A block is paid for the minimum call, unless the next one takes over first.
-  claim every i in 0..result.size {
-    result[i].paid_end >= result[i].start + agreement.minimum_call_minutes
-      or (i + 1 < result.size and result[i].paid_end == result[i + 1].start)
-  }
-
-  spec duties = duties_of(in_order(lessons), agreement, pools)
-
-  // Travel is paid.
-  claim every duty in duties {
-    any block in result { covers(block, duty) }
-  }
-
-  // Up to the end of its work, a block pays for nothing that isn't owed.
-  claim every block in result { is_made_of(block, duties, agreement) }
-
-  // Work is only split where the gap is too long to be paid as part of it.
-  claim every j in 0..result.size {
-    every i in 0..j {
-      result[j].start - result[i].work_end > agreement.paid_gap_minutes
-    }
-  }
-
-  // After its work, a block pays for no more than the minimum call, and a short gap after that.
-  claim every i in 0..result.size {
-    result[i].paid_end <= minimum_end(result[i], agreement)
-      or (i + 1 < result.size
-        and result[i].paid_end == result[i + 1].start
-        and result[i].paid_end - minimum_end(result[i], agreement) <= agreement.paid_gap_minutes)
-  }
-
-  // Each lesson is listed once, in the block that pays for it. A block has the date of its first.
-  claim result.flat_map(block => block.lessons) == in_order(lessons)
-  claim every block in result { block.lessons.first()?.date == block.date }
-  claim every block in result {
-    every lesson in block.lessons { holds(block, lesson, agreement.changing) }
-  }
-
-  claim every j in 0..result.size {
-    every i in 0..j { result[i].date <= result[j].date }
-  }
+  claim are_blocks_for(result, duties, agreement)
+  claim list_the_lessons(result, sorted, agreement.changing)
+  claim every block in result { adds_up(block) }
 
   var blocks = group(in_order(lessons), agreement, pools)
   for index in 0..blocks.size {
+    invariant are_in_order(blocks)
+    invariant cover_the_duties(blocks, duties) and are_spells_of_duty(blocks, duties, agreement)
+    invariant list_the_lessons(blocks, sorted, agreement.changing)
+    invariant every i in 0..index { is_topped_up(blocks, i, agreement) and adds_up(blocks[i]) }
+    invariant every i in index..blocks.size { is_only_work(blocks[i]) }
+
     next_start = blocks.get(index + 1)?.start
     blocks[index].top_up(next_start, agreement)
   }
@@ -144,50 +55,24 @@ pub fn paid_blocks(lessons: [Lesson], agreement: Agreement, pools: Pools) -> Lis
 fn group(sorted: [Lesson], agreement: Agreement, pools: Pools) -> List<Block> {
   proved require is_in_order(sorted)
 
-  claim every block in result { is_only_work(block) }
-  claim every lesson in sorted {
-    any block in result { holds(block, lesson, agreement.changing) }
-  }
-
-  claim every j in 0..result.size {
-    every i in 0..j {
-      result[j].start - result[i].work_end > agreement.paid_gap_minutes
-    }
-  }
-
   spec duties = duties_of(sorted, agreement, pools)
 
-  claim every duty in duties {
-    any block in result { covers(block, duty) }
-  }
-
-  claim every block in result { is_made_of(block, duties, agreement) }
-
-  claim result.flat_map(block => block.lessons) == sorted
-  claim every block in result { block.lessons.first()?.date == block.date }
-  claim every block in result {
-    every lesson in block.lessons { holds(block, lesson, agreement.changing) }
-  }
-
-  claim every j in 0..result.size {
-    every i in 0..j { result[i].date <= result[j].date }
-  }
+  claim cover_the_duties(result, duties) and are_spells_of_duty(result, duties, agreement)
+  claim list_the_lessons(result, sorted, agreement.changing)
+  claim every block in result { is_only_work(block) }
 
   first = sorted.first() else return []
   changing = agreement.changing
   trips = paid_trips(sorted, pools)
   var blocks = List<Block>(), block = Block.open(first, changing, 0)
   for index in 1..sorted.size {
-    invariant every done in sorted[..index] {
-      holds(block, done, changing) or any closed in blocks { holds(closed, done, changing) }
-    }
-
+    invariant cover_the_duties(blocks + [block], duties[..index])
+    invariant are_spells_of_duty(blocks + [block], duties, agreement)
+    invariant list_the_lessons(blocks + [block], sorted[..index], changing)
     invariant block.start <= sorted[index - 1].starts_at() - changing.before_minutes
 
     // A gap is measured from the lesson that ends last, which is also where a trip starts.
     invariant block.work_end == came_from(sorted, index).ends_at() + changing.after_minutes
-
-    invariant blocks.flat_map(closed => closed.lessons) + block.lessons == sorted[..index]
 
     lesson = sorted[index]
     travel = trips[index]

@@ -1,6 +1,9 @@
 // The pay rules that span several blocks or calls, stated as an instructor would check them.
 import ./agreement { Agreement, Price, SplitDay, is_plain }
-import ./blocks { Block, are_in_order, covers, is_made_of, is_paid, minimum_end, paid_blocks, pays }
+import ./blocks {
+  Block, are_blocks_for, are_in_order, covers, is_paid, minimum_end, paid_blocks, pays,
+  is_topped_up,
+}
 import ./bookings { Booking, owed_lessons, paid_lessons }
 import ./clock { Instant }
 import ./lessons { Lesson, a_tie_goes_to_the_later_date, came_from, in_order }
@@ -323,6 +326,15 @@ pub proof fn only_enough_notice_takes_away_a_lessons_pay(
       }
 
       prove owed_lessons(schedule.bookings, input.agreement).has(lesson)
+
+      // The lesson is in a block, and every block is in one of the days.
+      if paid_lessons(schedule.bookings, week.agreement) returns paid
+          and paid_blocks(paid, week.agreement, week.pools) returns blocks {
+        prove in_order(paid).has(lesson)
+        prove is_paid(blocks, minute)
+        prove statements[at].days.flat_map(day => day.blocks) == blocks
+      }
+
       prove is_paid(statements[at].days.flat_map(day => day.blocks), minute)
     }
   }

@@ -1,31 +1,6 @@
 // Why the minutes in the blocks are just the ones that are owed.
 part of proved
 
-// What `paid_blocks` claims of its result.
-spec fn are_blocks_for(blocks: [Block], duties: [Duty], agreement: Agreement) -> Bool {
-  gap = agreement.paid_gap_minutes
-  (every duty in duties {
-    duty.start < duty.end and any block in blocks { covers(block, duty) }
-  })
-    and (every block in blocks {
-      block.start < block.work_end <= block.paid_end and is_made_of(block, duties, agreement)
-    })
-    and (every j in 0..blocks.size {
-      every i in 0..j {
-        blocks[i].paid_end <= blocks[j].start and blocks[j].start - blocks[i].work_end > gap
-      }
-    })
-    and (every i in 1..blocks.size {
-      blocks[i].start == blocks[i - 1].paid_end or blocks[i].start - blocks[i - 1].paid_end > gap
-    })
-    and every i in 0..blocks.size {
-      blocks[i].paid_end == minimum_end(blocks[i], agreement)
-        or (i + 1 < blocks.size
-          and blocks[i].paid_end == blocks[i + 1].start
-          and blocks[i].paid_end - minimum_end(blocks[i], agreement) <= gap)
-    }
-}
-
 proof fn calls_start_blocks(
   blocks: [Block],
   duties: [Duty],
@@ -108,11 +83,7 @@ proof fn duty_is_paid(
 
 proof fn minimum_is_paid(blocks: [Block], agreement: Agreement, at: Int, minute: Int) {
   require 0 <= at < blocks.size
-  require every block in blocks { block.start < block.paid_end }
-  require every i in 0..blocks.size {
-    blocks[i].paid_end >= blocks[i].start + agreement.minimum_call_minutes
-      or (i + 1 < blocks.size and blocks[i].paid_end == blocks[i + 1].start)
-  }
+  require are_in_order(blocks), every i in 0..blocks.size { is_topped_up(blocks, i, agreement) }
 
   decreases blocks.size - at
   claim if blocks[at].start <= minute < blocks[at].start + agreement.minimum_call_minutes {

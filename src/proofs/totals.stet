@@ -30,10 +30,8 @@ proof fn plain_days_add_up(days: [Day], own_rate: Price) {
 }
 
 proof fn lengths_count_the_minutes(blocks: [Block], from: Int, to: Int) {
-  require every block in blocks { from <= block.start < block.paid_end <= to }
-  require every j in 0..blocks.size {
-    every i in 0..j { blocks[i].paid_end <= blocks[j].start }
-  }
+  require are_in_order(blocks),
+    every block in blocks { from <= block.start and block.paid_end <= to }
 
   claim blocks.sum(block => block.paid_end - block.start)
     == range_list(from, to).count(minute => is_paid(blocks, minute))
