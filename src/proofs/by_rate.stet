@@ -1,4 +1,4 @@
-// Why a statement's days add up to the minutes that are owed at each rate.
+// Why a statement's minutes and wages can be added up one rate at a time.
 part of proved
 
 proof fn days_count_the_rate(
@@ -83,4 +83,12 @@ proof fn last_rate_adds_its_wages(days: [Day], rates: [Rate], own_rate: Price) {
       i => (final.minutes_by_rate.get(i) else 0) * hourly_pay_of(rates[..last][i], own_rate),
     )
   }
+}
+
+proof fn one_rate_splits_off(index: Int, minutes: [Int], rates: [Rate], own_rate: Price) {
+  require 0 <= index < rates.size
+
+  claim exact_wages(minutes, rates, own_rate)
+    == wages_apart_from(index, minutes, rates, own_rate)
+      + (minutes.get(index) else 0) * hourly_pay_of(rates[index], own_rate)
 }

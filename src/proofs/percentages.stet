@@ -1,4 +1,4 @@
-// Why flat rates and percentages can be taken apart.
+// Why one percentage is the highest, wherever any covers a minute.
 part of proved
 
 proof fn one_percentage_is_highest(rates: [Rate], covering: Int, paid: [Block], minute: Int) {
@@ -17,12 +17,4 @@ proof fn one_percentage_is_highest(rates: [Rate], covering: Int, paid: [Block], 
       and (percent_of(rates[i]) > percent or (percent_of(rates[i]) == percent and i < covering))
   )
   if better is some(index) { one_percentage_is_highest(rates, index, paid, minute) }
-}
-
-proof fn one_rate_splits_off(index: Int, minutes: [Int], rates: [Rate], own_rate: Price) {
-  require 0 <= index < rates.size
-
-  claim exact_wages(minutes, rates, own_rate)
-    == wages_apart_from(index, minutes, rates, own_rate)
-      + (minutes.get(index) else 0) * hourly_pay_of(rates[index], own_rate)
 }
