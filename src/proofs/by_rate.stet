@@ -91,4 +91,12 @@ proof fn one_rate_splits_off(index: Int, minutes: [Int], rates: [Rate], own_rate
   claim exact_wages(minutes, rates, own_rate)
     == wages_apart_from(index, minutes, rates, own_rate)
       + (minutes.get(index) else 0) * hourly_pay_of(rates[index], own_rate)
+
+  // The two sums have the same terms, but for the one at `index`.
+  sum_differs_at(
+    range_list(0, rates.size),
+    index,
+    i => (minutes.get(i) else 0) * hourly_pay_of(rates[i], own_rate),
+    i => if i == index { 0 } else { (minutes.get(i) else 0) * hourly_pay_of(rates[i], own_rate) },
+  )
 }
