@@ -112,6 +112,8 @@ fn highest_rate(rates: [Rate], own_rate: Price, paid: [Block], at: Instant, end:
   var leaders = Leaders {}, until = end
   for index in 1..rates.size {
     invariant are_among(leaders, rates[..index])
+
+    // Among the rates so far, none starts or stops covering minutes before `until`.
     invariant every minute in at..until { are_highest(leaders, rates[..index], paid, minute) }
 
     coverage = rates[index].coverage(paid, at)

@@ -43,8 +43,6 @@ pub proof fn only_enough_notice_takes_away_a_lessons_pay(
         prove is_paid(blocks, minute)
         prove statements[at].days.flat_map(day => day.blocks) == blocks
       }
-
-      prove is_paid(statements[at].days.flat_map(day => day.blocks), minute)
     }
   }
 }

@@ -30,8 +30,6 @@ pub proof fn travel_is_paid(
     prove came_from(sorted, index).ends_at() == from.ends_at()
     a_tie_goes_to_the_later_date(sorted, index, from)
     prove travel_before(sorted, index, pools) >= pools.trip_minutes(from.pool, to.pool)
-    duty = duties_of(sorted, agreement, pools)[index]
-    prove duty.start <= minute < duty.end
   }
 }
 
