@@ -17,7 +17,8 @@
 9. Higher rates and overtime never lower my pay, or change which minutes are paid, the premiums or
    the warnings. A minute that none of them covers is "ordinary", and is paid at my hourly rate.
 10. However the dates are divided into pay periods, my payroll totals add up to my pay, to the cent.
-11. Every minute that's shown under a flat rate is paid at just that amount an hour, whoever works it.
+11. Every minute that's shown under a flat rate is paid at just that amount an hour, whoever works
+    it.
 12. Within its hours, a higher rate covers every day of the week and every date that it lists.
 13. A trip from a lesson on another date is never paid, and never shortens a gap.
 
@@ -25,8 +26,7 @@
 
 ### Which minutes are paid
 - Neither the order of the lessons in a roster nor what the pools are called changes anyone's pay.
-- Changing and travel are work. A gap is the time that's left after them, and they count toward the
-  minimum call.
+- A gap is the time that's left after changing and travel, which count toward the minimum call.
 - Every block has its own minimum, even one that a top-up reaches. With a two-hour minimum, blocks
   at 07:00–07:30 and 08:30–09:00 are paid from 07:00 to 10:30. So a lesson that joins two blocks or
   ends a long break can lower a day's pay, even if it's canceled late, and a quote can be negative.
@@ -55,7 +55,8 @@
   `week_starts`.
 - Rates are compared exactly, so a flat 26.88 beats 125% of 21.50. A tie goes to the first listed,
   then to overtime, and last to the ordinary rate. So a flat rate that equals someone's own applies.
-- Wages are rounded once for each instructor and day, to the nearest cent, with half a cent going up.
+- Wages are rounded once for each instructor and day, to the nearest cent, with half a cent going
+  up.
 - A quote's cost is the whole change in pay, including overtime that it pushes onto later days.
 
 ### What's refused
@@ -80,11 +81,11 @@
 - A day with any minute that isn't ordinary has a `Rates:` line after its blocks. It gives the
   ordinary minutes, then the higher rates as listed, then overtime, leaving out any with none.
 - `payroll` prints only CSV, with no warnings, for the days from `--from` to `--to`, both included.
-  It has a row for every instructor in the roster's order. Paid minutes outside the range still count
-  toward their week's overtime.
+  It has a row for every instructor in the roster's order. Paid minutes outside the range still
+  count toward their week's overtime.
 - Control characters, direction marks and line separators in names are replaced with U+FFFD when
   they're printed, by all three commands.
 - In the CSV, a field with a comma or a double quote goes in double quotes, with inner ones doubled.
-- Warnings are listed by date. A stretch has the date of its first lesson, and an overlap or a rushed
-  trip has the date of its second. Cancellations are listed in order of time.
+- Warnings are listed by date. A stretch has the date of its first lesson, and an overlap or a
+  rushed trip has the date of its second. Cancellations are listed in order of time.
 - Quotes that tie are in the order in which the roster lists the instructors.

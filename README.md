@@ -1,14 +1,32 @@
 # Swim Teachers' Broken Days
 
-A library that turns scattered swimming lessons into paid blocks, and `swimpay`, a small command
-that drives it. It pays short gaps, tops blocks up to a minimum call, adds a premium for long unpaid
-breaks, and pays higher rates and overtime. It warns about too long in the water, prices an extra
-lesson for each instructor, and adds up a pay period.
-[NOTES.md](NOTES.md) has the finer rules, and any open questions.
+A swimming instructor may teach three lessons at breakfast and two after school, at different pools.
+This project works out what such a day pays. A supervisor writes a *roster*, which is a JSON file
+with the lessons, the travel times and the pay agreement. From it, the `swimpay` command prints each
+instructor's pay, warns about too long in the water, prices an extra lesson and adds up a pay
+period. The work is done by a library, which the command drives.
 
-## The command
+The pay is worked out in these terms:
+- A **block** is one unbroken spell of paid time. It holds lessons, the changing and travel around
+  them, and any **gap** between them that's short enough to be paid.
+- The **minimum call** is the least time that an instructor is paid for coming in, such as two
+  hours.
+- A **top-up** is the paid time that's added to the end of a shorter block, to bring it up to the
+  minimum call.
+- A **premium** is a fixed sum that's paid for a long unpaid break between two blocks of one day.
+- A **higher rate** pays more at certain times, such as evenings or holidays. **Overtime** pays more
+  once an instructor has been paid for enough minutes in a week.
 
-Build it with `stet release -o out/swimpay`.
+[NOTES.md](NOTES.md) has the finer rules.
+
+## Running the command
+
+Build the command from the top of the project. That runs the proofs and the tests too, so the first
+build takes a few minutes.
+
+    $ stet release -o out/swimpay
+
+`pay` prints a statement for each instructor, with their days, blocks, cancellations and warnings.
 
     $ out/swimpay pay examples/roster.json
     Ana, at 24.00 an hour
@@ -17,7 +35,24 @@ Build it with `stet release -o out/swimpay`.
         15:30-18:10 at School: lessons 75, changing 40, travel 20, gaps 25
       Canceled: 2027-01-11: 17:15-18:00 at School, too late, so paid
       Pay: 124.50
-    ...
+
+    Ben, at 21.50 an hour
+      2027-01-11: 57.33 for 160 min
+        13:50-16:30 at School: lessons 135, changing 25
+      Warning: 2027-01-11: 135 min in the water without a rest, 14:00-16:20 (limit 120)
+      Pay: 57.33
+
+    Cleo, at 22.00 an hour
+      Canceled: 2027-01-11: 09:00-09:45 at Lido, in time, so not paid
+      Pay: 0.00
+
+    Total pay: 181.83
+
+Ana's morning of three lessons and changing comes to 110 minutes, so it's topped up by 10 to the
+two-hour minimum call. Her long break before the afternoon earns the premium of 12.50.
+
+`quote` shows what one more lesson would cost with each instructor. Those who could take it with no
+new warning come first, and each group is cheapest first.
 
     $ out/swimpay quote examples/roster.json --date 2027-01-11 --start 16:30 --minutes 30 --pool School
     Ana: 0.00, for 0 more paid min
@@ -25,52 +60,68 @@ Build it with `stet release -o out/swimpay`.
     Ben: 14.34, for 40 more paid min
       Warning: 2027-01-11: 165 min in the water without a rest, 14:00-17:00 (limit 120)
 
+`payroll` adds up a pay period as CSV, with a column of minutes for each rate.
+
     $ out/swimpay payroll examples/roster.json --from 2027-01-11 --to 2027-01-17
     instructor,ordinary min,wages,premiums,total
     Ana,280,112.00,12.50,124.50
     Ben,160,57.33,0.00,57.33
     Cleo,0,0.00,0.00,0.00
 
-The payroll keeps a name that starts with `=`, `+`, `-` or `@` as it is, since a payroll program
-matches names exactly. A spreadsheet may take such a name for a formula.
+Give `-` as the roster to read standard input. The exit code is 1 for a roster or a pool that's
+refused, 2 for a wrong command line or a file that can't be read, and 3 if output was lost. A closed
+pipe, as with `| head`, ends the command quietly with 141.
 
-Quotes with no new warning come first, and then the cheapest. Give `-` as the roster to read standard
-input. The exit code is 1 for a roster or a pool that's refused, 2 for a wrong command line or a file
-that can't be read, and 3 if output was lost. A closed pipe, as with `| head`, ends it quietly with 141.
+## Limits
 
-## The roster
+- Only the roster's lessons count toward overtime, so it's right only if the roster holds whole
+  weeks.
+- Times are read off the wall clock. Pay and warnings ignore a change of the clocks.
+- Names are matched exactly, including case. So names that only look alike, such as two spellings of
+  "Zoë", are two people. Each is paid, with no warning if their lessons overlap.
+- The payroll keeps a name that starts with `=`, `+`, `-` or `@` as it is, since a payroll program
+  matches names exactly. A spreadsheet may take such a name for a formula.
+- A roster of 336,000 lessons takes under a second, and about 150 MB. Time and memory grow with the
+  number of higher rates. With 200, it can take about 5 seconds and 270 MB, and a quote twice as
+  long.
 
-Start from [examples/roster.json](examples/roster.json). An unknown field is refused.
+## Writing a roster
+
+Start from [examples/roster.json](examples/roster.json).
 
 | Field | Meaning |
 |-|-|
-| `agreement.changing` | Paid minutes before and after a lesson |
-| `agreement.paid_gap_minutes` | A gap of this length or less is paid |
-| `agreement.minimum_call_minutes` | A shorter block is topped up to this |
-| `agreement.required_notice_minutes` | A lesson that's canceled with less notice is paid |
-| `agreement.split_day` | Each unpaid break longer than `break_over_minutes` earns `premium`, up to an optional `max_per_day` |
-| `agreement.water` | The most lesson minutes in a stretch and in a day. A gap of `rest_minutes` ends a stretch |
-| `agreement.higher_rates` | Optional. Each has a `name`, either a `percent` or a flat `hourly_rate`, perhaps `days` ("Mon" to "Sun") or `dates` but not both, and perhaps `from` with `until` |
-| `agreement.overtime` | Optional. A week's paid minutes past `after_minutes` are paid at `percent`. A week begins on the day `week_starts` |
-| `pools`, `travel` | Every two pools need a travel time. The way back is the same, unless it's listed too |
-| `instructors` | Each has a `name` and an `hourly_rate` |
-| `lessons` | Each has an `instructor`, `date`, `start`, `minutes` and `pool`, and perhaps `canceled` with its `notice_minutes` |
+| `agreement.changing` | These minutes are paid before and after each lesson. |
+| `agreement.paid_gap_minutes` | A gap of this length or less is paid. |
+| `agreement.minimum_call_minutes` | A shorter block is topped up to this. |
+| `agreement.required_notice_minutes` | A lesson that's canceled with less notice is paid. |
+| `agreement.split_day` | Each unpaid break longer than `break_over_minutes` earns `premium`, up to an optional `max_per_day`. |
+| `agreement.water` | This limits the lesson minutes in a stretch and in a day. A gap of `rest_minutes` ends a stretch. |
+| `agreement.higher_rates` | This optional list is described below. |
+| `agreement.overtime` | If this is given, a week's paid minutes past `after_minutes` are paid at `percent`. A week begins on the day `week_starts`. |
+| `pools`, `travel` | Every two pools need a travel time. The way back takes as long, unless it's listed too. |
+| `instructors` | Each has a `name` and an `hourly_rate`. |
+| `lessons` | Each has an `instructor`, `date`, `start`, `minutes` and `pool`, and perhaps `canceled` with its `notice_minutes`. |
 
-An instructor's name can't start or end with white space, as Unicode defines it, such as a tab or a
-no-break space. Names are otherwise matched exactly. So names that only look alike, such as two
-spellings of "Zoë", are two people: each is paid, with no warning if their lessons overlap.
+A roster is refused if it has an unknown field, if it lists a pool, trip, instructor or rate twice,
+or if it breaks one of these rules:
+- A time is on the 24-hour clock, with two digits for the hour, in a roster and in `--start`. So
+  "04:30" is the morning, and "4:30" is refused.
+- Lengths of time are whole minutes up to 1,440, though notice may be longer, and `after_minutes`
+  goes up to 10,080.
+- Hourly rates, flat or not, and premiums have up to two decimal places, and go up to 10,000,000. A
+  `percent` is a whole number from 101 to 1,000.
+- An instructor's name can't start or end with white space, as Unicode defines it, such as a tab or
+  a no-break space. A pool's or a rate's name can.
 
-A time is on the 24-hour clock, with two digits for the hour, in a roster and in `--start`. So
-"04:30" is the morning, and "4:30" is refused.
+### Higher rates and overtime
 
-Lengths of time are whole minutes up to 1,440, though notice may be longer, and `after_minutes` goes
-up to 10,080. Hourly rates, flat or not, and premiums have up to two decimal places, and go up to
-10,000,000. A `percent` is a whole number from 101 to 1,000.
+A higher rate has a `name`, and either a `percent` of the instructor's own rate or a flat
+`hourly_rate`. It may list `days` ("Mon" to "Sun") or `dates`, but not both, and with neither it
+applies every day. The list can't be empty, so in a month without holidays, leave out the whole
+holiday rate. To limit a rate to certain hours, give it both `from` and `until`.
 
-A rate's `days` or `dates` can't be empty or `null`, and a rate with neither applies every day. So in
-a month without holidays, leave out the whole holiday rate.
-
-With these lines in the example's agreement,
+Add these lines to the example's agreement, above `"water"`:
 
     "higher_rates": [
       {"name": "evening", "percent": 125, "from": "19:00", "until": "07:00"},
@@ -78,7 +129,7 @@ With these lines in the example's agreement,
     ],
     "overtime": {"after_minutes": 240, "percent": 150, "week_starts": "Mon"},
 
-the payroll gains a column for each of the three rates, and Ana's day reads:
+The payroll then gains a column for each of the three rates, and Ana's day reads:
 
       2027-01-11: 121.00 for 280 min + 12.50 for 1 long break = 133.50
         06:50-08:50 at Lido: lessons 90, changing 20, top-up 10
@@ -89,13 +140,15 @@ A flat rate pays the same amount an hour to everyone, in place of their own rate
 
     {"name": "holiday", "hourly_rate": 34, "dates": ["2027-01-01"]}
 
-It's shown as `holiday 60 at 34.00 an hour`. Each minute goes to whichever rate pays that instructor
-most, so someone whose own rate is above 34.00 keeps it, and has no minutes under "holiday".
+It's shown with two decimal places, as in `holiday 60 at 34.00 an hour`. Someone whose own rate is
+above 34.00 keeps it, and has no minutes under "holiday".
 
-## The library
+## Using the library
 
-Everything in src/ but main.stet is the library, which reads and prints nothing itself. From a file
-in src/:
+Everything in src/ but main.stet is the library, which reads and prints nothing itself. Only a
+program in this project can import it. It isn't a package, so another project can't `stet add` it.
+
+Save this example as src/week.stet:
 
 ```stet
 import io
@@ -122,92 +175,93 @@ fn main() {
 }
 ```
 
+package.stet lists the files that each program may read, and the command may read only those that
+are named on its command line. So the example would be refused in place of src/main.stet. Give it a
+block of its own, at the end of package.stet:
+
+    limits src/week.stet
+      may read examples/roster.json
+
+Then run it from the top of the project:
+
+    $ stet run src/week.stet
+    Ana earns 124.50
+    Ben earns 57.33
+    Cleo earns 0.00
+    Ana costs 20.00
+    Cleo costs 44.00
+    Ben costs 50.17
+    Ana is due 124.50
+    Ben is due 57.33
+    Cleo is due 0.00
+
 A day and a payroll row each have `minutes_by_rate`, with one number for each rate that
 `rates.rates_of(agreement)` lists.
 
 ## What's proved, and what's tested
 
-The proofs cover any lessons and any agreement, whenever the program gives an answer. They measure
-the code against plain definitions of the minutes that are owed (src/owed.stet), of their rates
-(src/owed_rates.stet) and of time in the water (src/water.stet). Three limits apply throughout:
-- The definitions were written from the rules in NOTES.md, but aren't proved to match them.
-- Times are read off the wall clock. Pay and warnings ignore a change of the clocks.
-- Only the roster's lessons count, so overtime is right only if the roster holds whole weeks.
+### The main promises
 
-Proved of a time: it's read only from the text that it's printed as, so never from "4:30".
+These are proved for any lessons and any agreement, once the roster has been read, whenever the
+program gives an answer:
 
-Proved of the roster, once its JSON has been read:
-- It's accepted if each lesson names a listed instructor and pool, each trip joins two different
-  listed pools, every two pools have a travel time, and no pool, trip, instructor or rate is listed
-  twice. It's refused if two rates have the same name.
-- Each lesson goes to its own instructor alone, with its time, pool and notice unchanged, and is at
-  one of the pools. Each travel time is the roster's, in the direction that it's listed.
-- The paid lessons are exactly those that weren't canceled with enough notice, and every minute of
-  one is paid on its instructor's statement. A late cancellation leaves the blocks, wages and
-  premiums just as if the lesson had been taught.
+1. **Every minute that's owed is paid once, and no other minute is.** That covers lessons, changing,
+   travel, short gaps and minimum calls, even across midnight.
+2. **A lesson that's canceled without enough notice pays as though it had been taught.**
+3. **Each minute is paid at the one rate that pays its instructor most,** of those that cover it.
+   Higher rates and overtime never leave anyone with less than they'd get with none.
+4. **The money adds up.** A day's wages are its minutes at their rates, to the nearest cent, and
+   each long break between its blocks earns one premium, up to `max_per_day`. However the dates are
+   divided into pay periods, an instructor's payroll rows add up to their statement's total.
+5. **Taught lessons that pass a limit on time in the water always get a warning,** with the right
+   minutes, and there's no such warning unless a limit is passed.
+6. **A quote is the change that the lesson would make to the instructor's statement.** It warns
+   whenever the lesson adds time in the water past a limit.
 
-Proved of pay:
-- No minute is gained or lost at midnight, even at the end of a month or a year.
-- The changing around a paid lesson is paid, and so is the travel between two in a row on one date,
-  as far as there's time for it. Two lessons are in a row if no other paid lesson, even a canceled
-  one, takes any of the time between them.
-- No other travel is paid or shortens a gap. So none is from a lesson on another date.
-- A gap between two paid minutes is paid if it's no longer than the agreed length.
-- From the start of each block, every minute of the minimum call is paid.
-- No other minute is paid, and none is paid twice, over all the days of a statement. The order of
-  the lessons doesn't change which minutes those are.
-- Each block is in one day, which has the date of its first lesson, and each date has one day. A
-  day's wages are its minutes at their rates, to the nearest cent, and there's one premium for
-  each long break between its blocks, up to `max_per_day`.
-- A block's minutes of lessons, changing, travel, gaps and top-up add up to its length.
-- A statement's total is the owed minutes at their rates, to within half a cent a day, plus those
-  premiums. When `swimpay pay` succeeds, it has printed each statement once, ending in that total as
-  its `Pay:` line, and then their sum as `Total pay:`.
+The proofs measure the code against plain definitions of the minutes that are owed (src/owed.stet),
+of their rates (src/owed_rates.stet) and of time in the water (src/water.stet). Those were written
+from the rules in NOTES.md, but aren't proved to match them.
 
-Proved of higher rates, overtime and the payroll:
-- Every paid minute is counted once, on its block's day, under a rate that covers it by its own
-  date, time and week. No other rate that covers it would pay that instructor more. Of two
-  percentages the higher wins, even on an hourly rate of 0.00. Any other tie goes to the first
-  listed, then to overtime, and last to the ordinary rate.
-- Within its hours, a rate covers every day of the week and every date that it lists.
-- Every minute that's counted under a flat rate adds just that amount an hour to its day's wages,
-  before they're rounded, whatever the instructor's own rate.
-- With no flat rate, each minute goes to its highest percentage, and is paid that share of the
-  instructor's own rate.
-- Compared with the same agreement without them, higher rates and overtime never lower a day's wages
-  or a statement's total, and leave the blocks, premiums and warnings as they were. Without them, a
-  day's wages are its minutes at the hourly rate, to the nearest cent.
-- The payroll has a row for each instructor, in order, with the sums of their statement's days in
-  the period. However the dates are divided into pay periods, an instructor's rows add up to their
-  statement's total, to the cent.
+### What's only tested
 
-Proved of warnings and quotes:
-- Taught lessons that pass the limit for a stretch or a day get a warning with the right minutes,
-  and there's no such warning unless a limit is passed. A lesson that runs past midnight counts
-  wholly toward the day on which it starts.
-- Each taught lesson is compared with one earlier one: the one that ends last. There's a warning
-  just when the two overlap, or there's a trip between them with too little time to change and travel.
-- Warnings are in date order, and cancellations are in order of time.
-- Each instructor gets one quote. Its cost and minutes are the change in their statement, and its
-  warnings are just the new ones. It warns whenever the lesson adds time in the water past a limit.
-- Quotes with no new warning come first, and each group is cheapest first.
+- Reading the command line, the file and its JSON is only tested. So are most refusals, such as that
+  of a rate with both `days` and `dates`.
+- The exit codes are only tested, and so is all that's printed but the `Pay:` and `Total pay:`
+  lines. That includes showing each day, block, rate, cancellation, warning, quote and CSV row with
+  the right figures, and under the right name.
+- Tests alone check whether a paid minute counts as a lesson, changing, travel, a gap or a top-up,
+  which date a warning is listed under, and the order of quotes that tie.
+- Tests alone show that renaming the pools changes nobody's pay, that adding a rate to an agreement
+  that has some never lowers a day's wages, and that no warning is repeated unless a lesson is.
+- It's only tested that a roster which was accepted causes no crash. Lower-level functions, such as
+  `paid_blocks` and `Schedule.statement`, panic on travel to an unknown pool, and their proofs say
+  nothing of such a call.
 
-Only tested:
-- Before the proofs start: reading the command line, the file and its JSON, with its dates,
-  times and days of the week, and refusing a rate with both `percent` and `hourly_rate`, or
-  neither, with both `days` and `dates`, or with `null` for one of those two.
-- After they stop: the exit codes, and all that's printed but the `Pay:` and `Total pay:` lines. So
-  it's only tested that each day, block, rate, cancellation, warning, quote and CSV row is shown,
-  with the right figures and under the right name.
-- That adding one more rate to an agreement that has some never lowers a day's wages.
-- Whether a paid minute counts as a lesson, changing, travel, a gap or a top-up.
-- That renaming the pools changes nobody's pay, and the order of quotes that tie.
-- Which date a warning is listed under, and that no warning is repeated unless a lesson is.
-- That a roster which was accepted causes no crash. The lower-level functions, such as `paid_blocks`
-  and `Schedule.statement`, panic on travel to an unknown pool, and their proofs say nothing of such
-  a call.
-- The built program, on 336,000 lessons. That takes under a second, and about 150 MB. Time and
-  memory grow with the number of higher rates: with 200, it's about 5 seconds and 270 MB, and a quote
-  takes twice as long.
+The range of each number and the form of each name in a roster are checked as the program runs, and
+so is overflow in any sum.
 
-Checked at run time: every number's range and every name in a roster, and that no sum overflows.
+### The finer points that are proved
+
+`stet prove --list-claims` lists every claim. The rules about pay are in src/proved/, by subject.
+
+- **The roster.** A time is read only from the text that it's printed as. A roster whose names all
+  match, with a travel time for every two pools, no trip from a pool to itself and nothing listed
+  twice, is accepted, and one with two rates of the same name is refused. Each lesson goes unchanged
+  to its own instructor alone, and the rates and travel times are the ones that were read.
+- **Travel.** The trip between two paid lessons in a row on one date is paid, as far as there's time
+  for it. Two are in a row if no other paid lesson takes any of the time between them. No other trip
+  is paid or shortens a gap.
+- **Blocks.** Each is in the day of its first lesson, and its headings add up to its length. The
+  order of the lessons doesn't change which minutes are paid.
+- **Rates.** A minute's own date, time and week decide which rates cover it, and ties go as NOTES.md
+  says. Within its hours, a rate covers every day and date that it lists. A flat rate pays just its
+  amount, before the day is rounded. Rates leave the blocks, premiums and warnings as they were.
+- **Clashes.** Each taught lesson is compared with the earlier one that ends last. There's a warning
+  just when the two overlap, or there's a trip between them with too little time to change and
+  travel.
+- **Order.** Warnings are by date, cancellations by time and payroll rows as in the roster. Each
+  instructor gets one quote, with just its new warnings, in the order given above.
+- **Printing.** When `pay` succeeds, it has printed each statement once, ending in its total as the
+  `Pay:` line, and then their sum as `Total pay:`.
+
+To run all the checks, use `stet prove --thorough` and then `stet test --thorough --scripts`.
