@@ -251,8 +251,9 @@ so is overflow in any sum.
 - **Travel.** The trip between two paid lessons in a row on one date is paid, as far as there's time
   for it. Two are in a row if no other paid lesson takes any of the time between them. No other trip
   is paid or shortens a gap.
-- **Blocks.** Each is in the day of its first lesson, and its headings add up to its length. The
-  order of the lessons doesn't change which minutes are paid.
+- **Blocks.** Each is in the day of its first lesson, and its minutes of lessons, changing, travel,
+  gaps and top-up add up to its length. The order of the lessons doesn't change which minutes are
+  paid.
 - **Rates.** A minute's own date, time and week decide which rates cover it, and ties go as NOTES.md
   says. Within its hours, a rate covers every day and date that it lists. A flat rate pays just its
   amount, before the day is rounded. Rates leave the blocks, premiums and warnings as they were.
